@@ -1,0 +1,21 @@
+# Notes
+
+## Open questions
+- **Which devices exist?** The spec has no product catalog, so every model, region, date and version
+  that a customer could ask about counts as a device. A tie holds an upload even if the example was
+  never sold, and editors narrow the report of gaps to what they did sell.
+- **What ends a hold?** The spec doesn't say. An editor does, by publishing the upload or deleting it.
+  Nothing is published just because its conflict went away.
+- **May a removal leave a tie?** The spec only speaks of uploads. Removing the manual that settles an
+  overlap would do the same harm, so it's refused, with an example device.
+
+## Rules that must always hold
+1. I get a manual that covers my device, and no published manual for it is more specific. If any
+   published manual covers it, I get one.
+2. One manual overrides another only when its coverage lies strictly inside the other's.
+3. No device ever has two equally good manuals.
+4. My upload is held only if it would cause such a tie, and the example device really has that tie.
+   No customer is sent a held upload.
+5. A reported gap contains no covered device, and no uncovered device is left out of the report.
+6. A manual is reported as unreachable exactly when no request would get it.
+7. An upload that was acknowledged stays, byte for byte, until an editor removes it.
