@@ -1,0 +1,39 @@
+// The stored manuals, and the rules that every change to them follows.
+import server/attachments
+import server/saved_state { Tx }
+import server/store
+
+pub const max_manuals = 10_000
+
+pub type Label = Text
+  where not it.is_blank() and it.char_count() <= 200, "must have 1 to 200 characters"
+
+pub data Manual {
+  title: Label,
+  filename: Label,
+  media_type: Text,
+  file: attachments.File,
+  uploaded_by: Text,
+  uploaded_at: Moment,
+}
+
+pub type State { pub readonly manuals: store.Table<Text, Manual> = store.Table() }
+pub State is store.Tables
+
+pub const database = saved_state.Database<State>.new()
+
+pub fn State.add(edit self, id: Str, take manual: Manual) { @manuals.insert(id, manual) }
+
+pub State is saved_state.Stored {
+  keeps_files = true
+
+  fn rules(_before: State, after: State, edit tx: Tx) {
+    State { manuals } = after  // A new table won't compile until it's listed here.
+
+    tx.guard_rule(
+      "the library stays within its quota",
+      manuals.size() <= max_manuals,
+      message: "The library is full. An editor has to remove a manual first.",
+    )
+  }
+}
