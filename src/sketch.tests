@@ -1,0 +1,87 @@
+// A slow, plain model of the spec, in a world that's small enough to try every device. A Sketch is
+// a coverage in that world, and a Point stands for all the devices that no Sketch can tell apart.
+import ./coverage { Coverage, Device, Span }
+import ./names { Names }
+
+// Each property has three slots. For names they're "a", "b" and any other. For dates and versions
+// they're everything before 10, exactly 10, and everything after.
+pub type Slot = Int where 0 <= it < 3
+pub type SlotMask = Int where 1 <= it < 8
+
+pub table Run | first: Int | last: Int {
+  whole       | 0          | 2
+  early       | 0          | 1
+  late        | 1          | 2
+  start       | 0          | 0
+  middle      | 1          | 1
+  end         | 2          | 2
+}
+
+pub data Point { model: Slot, region: Slot, made: Slot, version: Slot }
+
+pub data Sketch {
+  models: SlotMask = 7,
+  regions: SlotMask = 7,
+  made: Run = :whole,
+  versions: Run = :whole,
+}
+
+pub const points: List<Point> = List.filled_by(81, n => {
+  Point { model: n % 3, region: n / 3 % 3, made: n / 9 % 3, version: n / 27 }
+})
+
+const slot_names: List<Text> = ["a", "b", "c"]
+
+fn has_slot(mask: SlotMask, slot: Slot) -> Bool { (mask & (1 << slot)) != 0 }
+
+pub fn Sketch.covers(self, point: Point) -> Bool {
+  has_slot(@models, point.model)
+    and has_slot(@regions, point.region)
+    and @made.first <= point.made <= @made.last
+    and @versions.first <= point.version <= @versions.last
+}
+
+pub fn Sketch.is_strictly_inside(self, other: Sketch) -> Bool {
+  points.all(point => other.covers(point) or not @covers(point))
+    and points.any(point => other.covers(point) and not @covers(point))
+}
+
+// The rest converts between the model's values and the program's.
+
+fn names_in(mask: SlotMask) -> Names {
+  has_others = has_slot(mask, 2)
+  listed = [0, 1].filter(slot => has_slot(mask, slot) != has_others).map(slot => slot_names[slot])
+  if has_others { :except(listed) } else { :only(listed) }
+}
+
+fn Run.span(self, all: Span) -> Span {
+  edges = [all.from, 10, 11, all.before]
+  Span { from: edges[@first], before: edges[@last + 1] }
+}
+
+pub fn Sketch.coverage(self) -> Coverage {
+  Coverage {
+    models: names_in(@models),
+    regions: names_in(@regions),
+    made: @made.span(coverage.all_dates),
+    versions: @versions.span(coverage.all_versions),
+  }
+}
+
+pub fn Point.device(self) -> Device {
+  Device {
+    model: slot_names[@model],
+    region: slot_names[@region],
+    made: 9 + @made,
+    version: 9 + @version,
+  }
+}
+
+pub fn point_of(device: Device) -> Point {
+  Point {
+    model: slot_names.find(device.model) else 2,
+    region: slot_names.find(device.region) else 2,
+    made: (device.made - 10).sign() + 1,
+    version: (device.version - 10).sign() + 1,
+  }
+}
