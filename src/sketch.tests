@@ -2,6 +2,7 @@
 // a coverage in that world, and a Point stands for all the devices that no Sketch can tell apart.
 import ./coverage { Coverage, Device, Span }
 import ./names { Names }
+import ./ranking { Listing }
 
 // Each property has three slots. For names they're "a", "b" and any other. For dates and versions
 // they're everything before 10, exactly 10, and everything after.
@@ -46,6 +47,19 @@ pub fn Sketch.is_strictly_inside(self, other: Sketch) -> Bool {
     and points.any(point => other.covers(point) and not @covers(point))
 }
 
+// The ids of the manuals that cover a point and that no other there overrides. A manual's id is its
+// position.
+pub fn best_at(library: [Sketch], point: Point) -> Set<Text> {
+  var best = Set<Text>()
+  for id, manual in library {
+    if not manual.covers(point) { continue }
+    if library.any(other => other.covers(point) and other.is_strictly_inside(manual)) { continue }
+    best.add("{id}")
+  }
+
+  best
+}
+
 // The rest converts between the model's values and the program's.
 
 fn names_in(mask: SlotMask) -> Names {
@@ -85,3 +99,12 @@ pub fn point_of(device: Device) -> Point {
     version: (device.version - 10).sign() + 1,
   }
 }
+
+pub fn listings(library: [Sketch]) -> List<Listing> {
+  List.filled_by(library.size, id => Listing {
+    id: "{id}",
+    coverage: Frozen.of(library[id].coverage()),
+  })
+}
+
+pub fn ids(manuals: [Listing]) -> Set<Text> { Set.of(manuals.map(manual => manual.id)) }
