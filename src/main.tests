@@ -1,5 +1,5 @@
 // These tests run the real server on a simulated network, disk and clock.
-import server/scenarios { TestClient, anonymous, as_user }
+import server/scenarios { Reply, TestClient, anonymous, as_user }
 
 with scenarios
 
@@ -32,5 +32,68 @@ test "an upload needs a title, a filename and some contents" {
     expect writer().post("/manuals?title=+&filename=a", "a", :text).text_at("field") == "title"
     expect writer().post("/manuals?title=a", "a", :text).text_at("field") == "filename"
     expect writer().post("/manuals?title=a&filename=a", "", :text).text_at("error") == "empty_file"
+  })
+}
+
+// Uploads a manual whose contents are its title.
+fn upload(title: Str, conditions: Str) -> Reply {
+  writer().post("/manuals?title={title}&filename={title}.txt&{conditions}", title, :text)
+}
+
+test "a manual keeps its conditions, in one spelling" {
+  with_server(() => {
+    id = upload("a", "models=X2,+x1,x2,x3&except_models=X3&except_regions=US").text_at("id")
+    shown = writer().get("/manuals/{id}")
+    expect shown.json_at("coverage") == `{"models":["x1","x2"],"except_regions":["us"]}`
+    expect shown.text_at("uploaded_by") == "wendy"
+
+    expect upload("b", "made_from=2024-02-29&made_before=9999-12-31").json_at("coverage")
+      == `{"made_from":"2024-02-29","made_before":"9999-12-31"}`
+    expect upload("c", "version_from=1.9&version_before=1.10").json_at("coverage")
+      == `{"version_from":"1.9.0","version_before":"1.10.0"}`
+    expect upload("d", "version_from=0&made_from=0000-01-01").json_at("coverage") == `{}`
+  })
+}
+
+test "a condition that's misspelled, empty, repeated or impossible is refused" {
+  with_server(() => {
+    for (conditions, field) in [
+      ("model=x1", "model"),
+      ("models=", "models"),
+      ("models", "models"),
+      ("models=x1,", "models"),
+      ("models=x1&models=x2", "models"),
+      ("regions=eu&except_regions=EU", "except_regions"),
+      ("made_from=2023-02-29", "made_from"),
+      ("made_from=2024-01-01&made_before=2024-01-01", "made_before"),
+      ("version_from=beta", "version_from"),
+      ("version_before=0", "version_before"),
+    ] {
+      reply = upload("a", conditions)
+      expect reply.status() == 400 and reply.text_at("field") == field
+    }
+
+    expect writer().get("/manuals").int_at("manuals.size") == 0
+  })
+}
+
+test "a file comes back byte for byte" {
+  with_server(() => {
+    contents = List.filled_by(70_000, at => u8(at % 256))
+    id = writer().call_with_bytes("POST", "/manuals?title=a&filename=a.pdf", contents).text_at("id")
+    reply = writer().get("/manuals/{id}/file")
+    expect reply.bytes() == contents
+    expect reply.header("content-disposition").contains("a.pdf")
+    expect writer().get("/manuals/missing/file").status() == 404
+  })
+}
+
+test "manuals are listed in pages, oldest first" {
+  with_server(() => {
+    for model in ["x1", "x2", "x3"] { _ = upload(model, "models={model}") }
+    first = writer().get("/manuals?limit=2")
+    expect first.int_at("manuals.size") == 2 and first.text_at("manuals.0.title") == "x1"
+    last = writer().get("/manuals?limit=2&from={first.text_at("next")}")
+    expect last.int_at("manuals.size") == 1 and last.text_at("manuals.0.title") == "x3"
   })
 }

@@ -6,20 +6,81 @@ import server/http { Request }
 import server/rules
 import server/verbs { Verbs }
 import ./access { Writer }
-import ./state { database, Label, Manual }
+import ./conditions { Conditions, CoverageView }
+import ./state { database, Document, Label, Manual }
 
 const max_file_bytes = 256 << 20
 
 pub fn add_routes(edit router: http.Router<Text>) {
+  router.read("GET /manuals", list)
+  router.read("GET /manuals/:id", show)
+  router.stream("GET /manuals/:id/file", download)
   router.with(http.Options { max_body: max_file_bytes, stream_body: true }, group => {
     group.write_stream("POST /manuals", upload)
   })
 }
 
-data Upload is http.Query { title: Label, filename: Label }
-data Uploaded is Json { id: Text, size: Int, sha256: Text }
+data ManualView is Json {
+  id: Text,
+  title: Text,
+  coverage: CoverageView,
+  filename: Text,
+  size: Int,
+  sha256: Text,
+  uploaded_by: Text,
+  uploaded_at: Moment,
+}
 
-fn upload(writer: Writer, edit out: http.Stream, request: Request, sent: Upload) {
+fn ManualView.of(id: Str, manual: Manual) -> ManualView {
+  document = manual.document
+  ManualView {
+    id,
+    title: document.title,
+    coverage: CoverageView.of(manual.coverage.value),
+    filename: document.filename,
+    size: document.file.blob.size,
+    sha256: document.file.sha256,
+    uploaded_by: document.uploaded_by,
+    uploaded_at: document.uploaded_at,
+  }
+}
+
+pub type PageSize = Int where 1 <= it <= 200
+pub data Paging is http.Query { from: Text = "", limit: PageSize = 50 }
+data ManualPage is Json { manuals: List<ManualView>, next: Text? }
+
+fn list(_: Writer, request: Request, paging: Paging) -> ManualPage {
+  database.read(request, state => {
+    page =
+      state.manuals.all().page(paging.from, paging.limit, (id, manual) => ManualView.of(id, manual))
+    ManualPage { manuals: page.items, next: page.next }
+  })
+}
+
+fn show(_: Writer, request: Request, id: Str) -> ManualView {
+  database.read(request, state => ManualView.of(id, error.found(state.manuals.get(id))))
+}
+
+fn download(_: Writer, edit out: http.Stream, request: Request, id: Str) {
+  send_file(request, error.found(database.state().manuals.get(id)).document.value, edit out)
+}
+
+pub fn send_file(request: Request, document: Document, edit out: http.Stream) {
+  folder = database.upload_folder()
+  attachments.send(request, folder, document.file, document.media_type, document.filename, edit out)
+}
+
+data Upload is http.Query { title: Label, filename: Label }
+
+fn upload(
+  writer: Writer,
+  edit out: http.Stream,
+  request: Request,
+  sent: Upload,
+  given: Conditions,
+) {
+  conditions.refuse_unknown(request, ["title", "filename"])
+  coverage = Frozen.of(given.coverage())
   media_type = request.header("content-type") else "application/octet-stream"
   attachments.receive(
     request,
@@ -35,7 +96,7 @@ fn upload(writer: Writer, edit out: http.Stream, request: Request, sent: Upload)
       }
 
       id = tx.new_id()
-      manual = Manual {
+      document = Document {
         title: sent.title,
         filename: sent.filename,
         media_type,
@@ -44,8 +105,9 @@ fn upload(writer: Writer, edit out: http.Stream, request: Request, sent: Upload)
         uploaded_at: tx.now,
       }
 
+      manual = Manual { coverage, document: Frozen.of(document) }
       state.add(id, manual)
-      http.json_of(201, Uploaded { id, size: file.blob.size, sha256: file.sha256 })
+      http.json_of(201, ManualView.of(id, manual))
     },
   )
 }

@@ -2,13 +2,14 @@
 import server/attachments
 import server/saved_state { Tx }
 import server/store
+import ./coverage { Coverage }
 
 pub const max_manuals = 10_000
 
 pub type Label = Text
   where not it.is_blank() and it.char_count() <= 200, "must have 1 to 200 characters"
 
-pub data Manual {
+pub data Document {
   title: Label,
   filename: Label,
   media_type: Text,
@@ -16,6 +17,9 @@ pub data Manual {
   uploaded_by: Text,
   uploaded_at: Moment,
 }
+
+// Reading a row copies it, and a lookup reads them all, so the large parts are Frozen.
+pub data Manual { coverage: Frozen<Coverage>, document: Frozen<Document> }
 
 pub type State { pub readonly manuals: store.Table<Text, Manual> = store.Table() }
 pub State is store.Tables

@@ -1,0 +1,141 @@
+// How coverage is written in requests and replies.
+import error
+import json { Json }
+import time
+import unicode
+import url
+import server/http
+import ./coverage { Coverage, Span, all_dates, all_versions }
+import ./names { NameList, Names }
+import ./version { Version }
+
+// A model or a region, in its one spelling.
+pub data Name { key: Text }
+
+pub Name is Shown {
+  fn text(self) -> Text { @key }
+}
+
+pub Name is FromText {
+  misfit = "must be a name of 1 to 100 characters, with no commas or invisible characters"
+
+  fn read(text: Str) -> Name? {
+    key = unicode.name_key(text)
+    if not (1 <= key.char_count() <= 100) { return none }
+    for char in key.chars {
+      if char == ',' or not unicode.is_printable(char) or unicode.is_default_ignorable(char) {
+        return none
+      }
+    }
+
+    Name { key }
+  }
+}
+
+pub data CommaList { list: NameList }
+
+pub CommaList is Shown {
+  fn text(self) -> Text { @list.join(",") }
+}
+
+pub CommaList is FromText {
+  misfit = "must be names of 1 to 100 visible characters, separated by commas"
+
+  fn read(text: Str) -> CommaList? {
+    var keys = List<Text>()
+    for part in text.split(',') { keys.push((try Name.read(part)).key) }
+    CommaList { list: names.list_of(keys) }
+  }
+}
+
+// A condition that's left out allows anything. So an empty one is refused, and a route that takes
+// these calls `refuse_unknown`, or a slip would send a manual to devices that it wasn't meant for.
+pub data Conditions {
+  models: CommaList? = none,
+  except_models: CommaList? = none,
+  regions: CommaList? = none,
+  except_regions: CommaList? = none,
+  made_from: time.Date? = none,
+  made_before: time.Date? = none,
+  version_from: Version? = none,
+  version_before: Version? = none,
+}
+
+pub Conditions is http.Query { null_is_none = false }
+
+const condition_names: List<Text> = [
+  "models", "except_models", "regions", "except_regions",
+  "made_from", "made_before", "version_from", "version_before",
+]
+
+// Fails if the query has a parameter that's neither a condition nor one of `others`.
+pub fn refuse_unknown(request: http.Request, others: [Str] = []) {
+  query = request.target().cut('?').1 else return
+  for param in url.parse_query(query) {
+    name = param.name
+    if not condition_names.has(name) and not others.has(name) {
+      fail error.with_field(error.bad_request("isn't a parameter of this route"), name)
+    }
+  }
+}
+
+fn names_allowed(only: CommaList?, except: CommaList?) -> Names? {
+  var allowed = names.all
+  if only is some(listed) { allowed = :only(listed.list) }
+  if except is some(listed) { allowed = allowed.intersection(:except(listed.list)) }
+  if allowed.is_empty() { none } else { allowed }
+}
+
+fn span_allowed(from: Int?, before: Int?, all: Span) -> Span? {
+  (start, end) = (from else all.from, before else all.before)
+  if start < end { Span { from: start, before: end } } else { none }
+}
+
+// Fails if no device could meet the conditions.
+pub fn Conditions.coverage(self) -> Coverage {
+  models = names_allowed(@models, @except_models)
+  regions = names_allowed(@regions, @except_regions)
+  made = span_allowed(@made_from?.day_number(), @made_before?.day_number(), all_dates)
+  versions = span_allowed(@version_from?.number, @version_before?.number, all_versions)
+  Coverage {
+    models: error.check_field("except_models", models, "leaves no model"),
+    regions: error.check_field("except_regions", regions, "leaves no region"),
+    made: error.check_field("made_before", made, "leaves no date"),
+    versions: error.check_field("version_before", versions, "leaves no version"),
+  }
+}
+
+// The conditions that an upload would give for a coverage, without those that allow anything.
+pub data CoverageView is Json {
+  models: NameList? = none,
+  except_models: NameList? = none,
+  regions: NameList? = none,
+  except_regions: NameList? = none,
+  made_from: time.Date? = none,
+  made_before: time.Date? = none,
+  version_from: Version? = none,
+  version_before: Version? = none,
+}
+
+pub fn CoverageView.of(area: Coverage) -> CoverageView {
+  var view = CoverageView {}
+  match area.models {
+    :only(list) => view.models = list
+    :except(list) => if not list.is_empty() { view.except_models = list }
+  }
+
+  match area.regions {
+    :only(list) => view.regions = list
+    :except(list) => if not list.is_empty() { view.except_regions = list }
+  }
+
+  (made, versions) = (area.made, area.versions)
+  if made.from > all_dates.from { view.made_from = time.Date.from_day_number(made.from) }
+  if made.before < all_dates.before { view.made_before = time.Date.from_day_number(made.before) }
+  if versions.from > all_versions.from { view.version_from = Version { number: versions.from } }
+  if versions.before < all_versions.before {
+    view.version_before = Version { number: versions.before }
+  }
+
+  view
+}

@@ -1,0 +1,13 @@
+expect Name.read(" X100 Pro ") == Name.read("x100 pro")
+expect Name.read("Cafe\u{301}") == Name.read("CAFÉ")
+expect Name.read(each("", " ", "a,b", "a\nb", "x\u{200B}100")) is none
+
+// A name in a reply, such as an example device's, has to mean the same when it's sent back.
+test "a name reads back as itself" (text: Text) {
+  if Name.read(text) is some(name) { expect Name.read("{name}") == name }
+}
+
+test "the span of all dates is exactly the calendar" {
+  expect time.Date.of(0, 1, 1)?.day_number() == all_dates.from
+  expect time.Date.of(9999, 12, 31)?.day_number() == all_dates.before - 1
+}
