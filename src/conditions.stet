@@ -1,11 +1,11 @@
-// How coverage is written in requests and replies.
+// How coverage and devices are written in requests and replies.
 import error
 import json { Json }
 import time
 import unicode
 import url
 import server/http
-import ./coverage { Coverage, Span, all_dates, all_versions }
+import ./coverage { Coverage, Device, Span, all_dates, all_versions }
 import ./names { NameList, Names }
 import ./version { Version }
 
@@ -138,4 +138,17 @@ pub fn CoverageView.of(area: Coverage) -> CoverageView {
   }
 
   view
+}
+
+// A device as a customer describes it, and as examples show it.
+pub data DeviceView { model: Name, region: Name, made: time.Date, version: Version }
+pub DeviceView is Json, http.Query
+
+pub fn DeviceView.of(device: Device) -> DeviceView {
+  DeviceView {
+    model: Name { key: device.model },
+    region: Name { key: device.region },
+    made: time.Date.from_day_number(device.made),
+    version: Version { number: device.version },
+  }
 }

@@ -1,4 +1,5 @@
 // These tests run the real server on a simulated network, disk and clock.
+import tasks
 import server/scenarios { Reply, TestClient, anonymous, as_user }
 
 with scenarios
@@ -95,5 +96,56 @@ test "manuals are listed in pages, oldest first" {
     expect first.int_at("manuals.size") == 2 and first.text_at("manuals.0.title") == "x1"
     last = writer().get("/manuals?limit=2&from={first.text_at("next")}")
     expect last.int_at("manuals.size") == 1 and last.text_at("manuals.0.title") == "x3"
+  })
+}
+
+// These upload a manual that has to be published, or has to be held, and return its id.
+fn published(title: Str, conditions: Str) -> Text {
+  reply = upload(title, conditions)
+  expect reply.status() == 201 and reply.text_at("status") == "published"
+  reply.text_at("id")
+}
+
+fn held(title: Str, conditions: Str) -> Text {
+  reply = upload(title, conditions)
+  expect reply.status() == 202 and reply.text_at("status") == "held"
+  reply.text_at("id")
+}
+
+test "an upload that partly overlaps another is held, with a device that both cover" {
+  with_server(() => {
+    older = published("older", "models=x1,x2&made_before=2024-06-02&version_from=2.1")
+    reply = upload("newer", "models=x2,x3&regions=eu&made_from=2024-06-01")
+    expect reply.status() == 202
+    expect reply.json_at("tie.device")
+      == `{"model":"x2","region":"eu","made":"2024-06-01","version":"2.1.0"}`
+    tied = [reply.text_at("tie.manuals.0"), reply.text_at("tie.manuals.1")]
+    expect tied.sorted() == [older, reply.text_at("id")]
+  })
+}
+
+test "the same coverage is a tie, and ranges that only touch aren't" {
+  with_server(() => {
+    _ = published("v1", "version_from=1&version_before=2")
+    _ = published("v2", "version_from=2")
+    _ = held("again", "version_from=2.0.0")
+  })
+}
+
+test "an overlap is allowed once more specific manuals cover all of it" {
+  with_server(() => {
+    _ = published("x1", "models=x1")
+    _ = published("early", "models=x1&regions=eu&version_before=2")
+    expect upload("eu", "regions=eu").text_at("tie.device.version") == "2.0.0"
+    _ = published("late", "models=x1&regions=eu&version_from=2")
+    _ = published("eu", "regions=eu")  // The copy that's held doesn't count against it.
+  })
+}
+
+test "when conflicting uploads arrive together, just one is published" {
+  with_server(() => {
+    rivals = ["models=x1", "regions=eu", "version_from=2"]
+    statuses = simulate(only: [], () => tasks.map_index(3, at => upload("a", rivals[at]).status()))
+    expect statuses.sorted() == [201, 202, 202]
   })
 }

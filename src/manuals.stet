@@ -6,8 +6,10 @@ import server/http { Request }
 import server/rules
 import server/verbs { Verbs }
 import ./access { Writer }
-import ./conditions { Conditions, CoverageView }
-import ./state { database, Document, Label, Manual }
+import ./conditions { Conditions, CoverageView, DeviceView }
+import ./ranking { Listing }
+import ./state { database, Document, Label, Manual, Status }
+import ./ties { Tie }
 
 const max_file_bytes = 256 << 20
 
@@ -20,8 +22,16 @@ pub fn add_routes(edit router: http.Router<Text>) {
   })
 }
 
+data TieView is Json { device: DeviceView, manuals: [Text; 2] }
+
+fn TieView.of(tie: Tie) -> TieView {
+  TieView { device: DeviceView.of(tie.device), manuals: [tie.first.id, tie.second.id] }
+}
+
 data ManualView is Json {
   id: Text,
+  status: Status,
+  tie: TieView? = none,  // Why an upload has just been held.
   title: Text,
   coverage: CoverageView,
   filename: Text,
@@ -35,6 +45,7 @@ fn ManualView.of(id: Str, manual: Manual) -> ManualView {
   document = manual.document
   ManualView {
     id,
+    status: manual.status,
     title: document.title,
     coverage: CoverageView.of(manual.coverage.value),
     filename: document.filename,
@@ -105,9 +116,10 @@ fn upload(
         uploaded_at: tx.now,
       }
 
-      manual = Manual { coverage, document: Frozen.of(document) }
-      state.add(id, manual)
-      http.json_of(201, ManualView.of(id, manual))
+      tie = state.add(Listing { id, coverage }, document)
+      view = ManualView.of(id, state.manuals.get(id) else panic("it has just been added"))
+      found = tie else return http.json_of(201, view)
+      http.json_of(202, ManualView { ..view, tie: TieView.of(found) })
     },
   )
 }

@@ -3,6 +3,8 @@ import server/attachments
 import server/saved_state { Tx }
 import server/store
 import ./coverage { Coverage }
+import ./ranking { Listing }
+import ./ties { Tie }
 
 pub const max_manuals = 10_000
 
@@ -18,15 +20,35 @@ pub data Document {
   uploaded_at: Moment,
 }
 
+pub type Status = published | held
+
 // Reading a row copies it, and a lookup reads them all, so the large parts are Frozen.
-pub data Manual { coverage: Frozen<Coverage>, document: Frozen<Document> }
+pub data Manual { status: Status, coverage: Frozen<Coverage>, document: Frozen<Document> }
 
 pub type State { pub readonly manuals: store.Table<Text, Manual> = store.Table() }
 pub State is store.Tables
 
 pub const database = saved_state.Database<State>.new()
 
-pub fn State.add(edit self, id: Str, take manual: Manual) { @manuals.insert(id, manual) }
+// The manuals that customers can be sent.
+pub fn State.published(self) -> List<Listing> {
+  @manuals.all().to_list().filter_map(((id, manual)) => {
+    if manual.status is :published { Listing { id, coverage: manual.coverage } } else { none }
+  })
+}
+
+// Publishes an upload, or else holds it and returns the tie that it would cause.
+pub fn State.add(edit self, upload: Listing, document: Document) -> Tie? {
+  tie = ties.after_adding(@published(), upload)
+  status = if tie is none { Status.published } else { Status.held }
+  @manuals.insert(upload.id, Manual {
+    status,
+    coverage: upload.coverage,
+    document: Frozen.of(document),
+  })
+
+  tie
+}
 
 pub State is saved_state.Stored {
   keeps_files = true
