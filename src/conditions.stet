@@ -152,3 +152,12 @@ pub fn DeviceView.of(device: Device) -> DeviceView {
     version: Version { number: device.version },
   }
 }
+
+pub fn DeviceView.device(self) -> Device {
+  Device {
+    model: @model.key,
+    region: @region.key,
+    made: @made.day_number(),
+    version: @version.number,
+  }
+}

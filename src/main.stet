@@ -8,12 +8,14 @@ import server/config
 import server/http
 import server/saved_state
 import ./access
+import ./lookup
 import ./manuals
 import ./state { database }
 
 const max_bytes_per_writer = 100 << 30
 
 fn add_routes(edit router: http.Router<Text>) {
+  lookup.add_routes(edit router)
   manuals.add_routes(edit router)
   router.health("/healthz", () => true)
 }

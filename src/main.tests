@@ -149,3 +149,51 @@ test "when conflicting uploads arrive together, just one is published" {
     expect statuses.sorted() == [201, 202, 202]
   })
 }
+
+// The contents of the manual that a customer is sent, if there is one.
+fn served(model: Str, region: Str, made: Str = "2024-06-01", version: Str = "1") -> Text? {
+  reply = anonymous().get("/manual?model={model}&region={region}&made={made}&version={version}")
+  if reply.status() == 200 { return reply.body }
+  expect reply.status() == 404 and reply.text_at("error") == "no_manual"
+  none
+}
+
+test "a customer gets the most specific manual" {
+  with_server(() => {
+    expect served("x1", "eu") is none
+    _ = published("europe", "models=x1&regions=eu,uk")
+    _ = published(
+      "batch",
+      "models=x1&regions=eu&made_from=2024-01-01&made_before=2024-03-01&version_from=1.9",
+    )
+    _ = published("family", "models=x1,x2")
+
+    expect served("x1", "us") == "family" and served("x2", "eu") == "family"
+    expect served("X1", "+UK") == "europe"
+    expect served("x3", "eu") is none
+    expect served("x1", "eu", "2023-12-31", "1.9") == "europe"
+    expect served("x1", "eu", "2024-01-01", "1.9") == "batch"
+    expect served("x1", "eu", "2024-02-29", "1.10") == "batch"
+    expect served("x1", "eu", "2024-02-29", "1.8.99") == "europe"
+    expect served("x1", "eu", "2024-03-01", "1.10") == "europe"
+    expect served("x1", "eu", "9999-12-31", "999999.999999.999999") == "europe"
+    expect served("x1", "eu", "0000-01-01", "0") == "europe"
+  })
+}
+
+test "a held upload isn't served, even where it has no rival" {
+  with_server(() => {
+    _ = published("x1", "models=x1")
+    _ = held("eu", "regions=eu")
+    expect served("x1", "eu") == "x1" and served("x2", "eu") is none
+  })
+}
+
+test "a customer can ask about a manual, and has to describe the whole device" {
+  with_server(() => {
+    _ = published("guide", "")
+    path = "/manual/about?model=x1&region=eu&made=2024-06-01"
+    expect anonymous().get("{path}&version=1").text_at("title") == "guide"
+    expect anonymous().get(path).text_at("field") == "version"
+  })
+}

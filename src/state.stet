@@ -2,7 +2,7 @@
 import server/attachments
 import server/saved_state { Tx }
 import server/store
-import ./coverage { Coverage }
+import ./coverage { Coverage, Device }
 import ./ranking { Listing }
 import ./ties { Tie }
 
@@ -35,6 +35,14 @@ pub fn State.published(self) -> List<Listing> {
   @manuals.all().to_list().filter_map(((id, manual)) => {
     if manual.status is :published { Listing { id, coverage: manual.coverage } } else { none }
   })
+}
+
+pub fn State.manual_for(self, device: Device) -> Manual? {
+  match ranking.best_for(@published(), device) {
+    [] => none
+    [best] => @manuals.get(best.id)
+    else => panic("published manuals never tie")
+  }
 }
 
 // Publishes an upload, or else holds it and returns the tie that it would cause.

@@ -1,0 +1,31 @@
+// The routes by which customers get the manual for their device.
+import error
+import json { Json }
+import server/http { Anyone, Request }
+import server/verbs { Verbs }
+import ./conditions { DeviceView }
+import ./manuals
+import ./state { database, Document }
+
+pub fn add_routes(edit router: http.Router<Text>) {
+  router.stream("GET /manual", download)
+  router.read("GET /manual/about", describe)
+}
+
+fn document_for(request: Request, asked: DeviceView) -> Document {
+  manual = database.read(request, state => state.manual_for(asked.device()))
+    else fail error.new(404, "No manual covers this device.", code: "no_manual")
+  manual.document.value
+}
+
+fn download(_: Anyone, edit out: http.Stream, request: Request, asked: DeviceView) {
+  manuals.send_file(request, document_for(request, asked), edit out)
+}
+
+// This leaves out the coverage, which may name models that haven't been announced.
+data About is Json { title: Text, filename: Text, size: Int, sha256: Text }
+
+fn describe(_: Anyone, request: Request, asked: DeviceView) -> About {
+  Document { title, filename, file, .. } = document_for(request, asked)
+  About { title, filename, size: file.blob.size, sha256: file.sha256 }
+}
