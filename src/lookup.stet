@@ -19,7 +19,13 @@ fn document_for(request: Request, asked: DeviceView) -> Document {
 }
 
 fn download(_: Anyone, edit out: http.Stream, request: Request, asked: DeviceView) {
-  manuals.send_file(request, document_for(request, asked), edit out)
+  manuals.send_file(request, document_for(request, asked), edit out) catch failure {
+    has_begun = out.status() != 0
+    if failure.status != 503 or has_begun { fail failure }
+
+    // An editor may have replaced the manual after it was found and before its file was opened.
+    manuals.send_file(request, document_for(request, asked), edit out)
+  }
 }
 
 // This leaves out the coverage, which may name models that haven't been announced.

@@ -197,3 +197,86 @@ test "a customer can ask about a manual, and has to describe the whole device" {
     expect anonymous().get(path).text_at("field") == "version"
   })
 }
+
+fn publish(id: Str) -> Reply { editor().post("/manuals/{id}/publish", "") }
+fn remove(id: Str) -> Reply { editor().delete("/manuals/{id}") }
+
+fn replace_manual(old_id: Str, new_id: Str) -> Reply {
+  editor().post("/manuals/{new_id}/publish?replaces={old_id}", "")
+}
+
+test "a held upload can be published once its overlap is settled" {
+  with_server(() => {
+    _ = published("x1", "models=x1")
+    id = held("eu", "regions=eu")
+    refused = publish(id)
+    expect refused.status() == 409 and refused.text_at("tie.device.model") == "x1"
+
+    _ = published("both", "models=x1&regions=eu")
+    expect served("x2", "eu") is none
+    expect publish(id).status() == 204
+    expect served("x2", "eu") == "eu" and served("x1", "eu") == "both"
+    expect publish(id).text_at("error") == "not_held"
+  })
+}
+
+test "the manual that settles an overlap can be replaced, but not removed or narrowed" {
+  with_server(() => {
+    both = published("both", "models=x1&regions=eu")
+    _ = published("x1", "models=x1")
+    eu = published("eu", "regions=eu")
+    refused = remove(both)
+    expect refused.status() == 409 and refused.text_at("tie.device.region") == "eu"
+
+    blocker = published("blocker", "models=x1&regions=eu&version_before=2")
+    narrower = held("narrower", "models=x1&regions=eu&version_before=2")
+    expect remove(blocker).status() == 204
+    expect replace_manual(both, narrower).text_at("tie.device.version") == "2.0.0"
+    expect served("x1", "eu") == "both"
+
+    revised = held("revised", "models=x1&regions=eu")
+    expect replace_manual(both, revised).status() == 204
+    expect served("x1", "eu") == "revised"
+    expect writer().get("/manuals/{both}").status() == 404
+
+    expect remove(eu).status() == 204 and remove(revised).status() == 204
+    expect served("x1", "eu") == "x1"
+  })
+}
+
+test "a held upload can be removed, but not replaced" {
+  with_server(() => {
+    _ = published("first", "")
+    id = held("second", "")
+    expect replace_manual(id, id).text_at("error") == "not_published"
+    expect replace_manual("missing", id).status() == 404
+    expect remove(id).status() == 204
+    expect remove(id).status() == 404 and publish(id).status() == 404
+    expect served("x1", "eu") == "first"
+  })
+}
+
+test "a removal and an upload that are each safe can't both go through" {
+  with_server(() => {
+    _ = published("x1", "models=x1")
+    both = published("both", "models=x1&regions=eu")
+    statuses = simulate(only: [], () => tasks.map_index(2, at => {
+      if at == 0 { remove(both).status() } else { upload("eu", "regions=eu").status() }
+    }))
+
+    expect statuses == [204, 202] or statuses == [409, 201]
+  })
+}
+
+test "a customer who asks during a replacement gets one edition or the other" {
+  with_server(() => {
+    (first, second) = (published("first", ""), held("second", ""))
+    _ = simulate(only: [], () => tasks.map_index(4, at => {
+      if at == 0 {
+        expect replace_manual(first, second).status() == 204
+      } else {
+        expect served("x1", "eu") is some("first" | "second")
+      }
+    }))
+  })
+}

@@ -5,7 +5,7 @@ import server/attachments
 import server/http { Request }
 import server/rules
 import server/verbs { Verbs }
-import ./access { Writer }
+import ./access { Editor, Writer }
 import ./conditions { Conditions, CoverageView, DeviceView }
 import ./ranking { Listing }
 import ./state { database, Document, Label, Manual, Status }
@@ -17,6 +17,8 @@ pub fn add_routes(edit router: http.Router<Text>) {
   router.read("GET /manuals", list)
   router.read("GET /manuals/:id", show)
   router.stream("GET /manuals/:id/file", download)
+  router.write("POST /manuals/:id/publish", publish)
+  router.write("DELETE /manuals/:id", remove)
   router.with(http.Options { max_body: max_file_bytes, stream_body: true }, group => {
     group.write_stream("POST /manuals", upload)
   })
@@ -122,4 +124,26 @@ fn upload(
       http.json_of(202, ManualView { ..view, tie: TieView.of(found) })
     },
   )
+}
+
+data Refusal is Json { error: Text, message: Text, tie: TieView }
+
+fn refusal(tie: Tie) -> http.Response {
+  message = "That would leave a device with two equally good manuals."
+  http.json(409, json.encode(Refusal { error: "tie", message, tie: TieView.of(tie) }))
+}
+
+data Publishing { replaces: Text? }
+Publishing is http.Query { null_is_none = false }
+
+fn publish(editor: Editor, request: Request, id: Str, sent: Publishing) -> http.Response {
+  database.write(request, editor, (state, _) => {
+    if state.publish(id, sent.replaces) is some(tie) { refusal(tie) } else { http.empty(204) }
+  })
+}
+
+fn remove(editor: Editor, request: Request, id: Str) -> http.Response {
+  database.write(request, editor, (state, _) => {
+    if state.remove(id) is some(tie) { refusal(tie) } else { http.empty(204) }
+  })
 }

@@ -1,7 +1,9 @@
 // The stored manuals, and the rules that every change to them follows.
+import error
 import server/attachments
 import server/saved_state { Tx }
 import server/store
+import ./access
 import ./coverage { Coverage, Device }
 import ./ranking { Listing }
 import ./ties { Tie }
@@ -25,6 +27,8 @@ pub type Status = published | held
 // Reading a row copies it, and a lookup reads them all, so the large parts are Frozen.
 pub data Manual { status: Status, coverage: Frozen<Coverage>, document: Frozen<Document> }
 
+fn Manual.listing(self, id: Str) -> Listing { Listing { id, coverage: @coverage } }
+
 pub type State { pub readonly manuals: store.Table<Text, Manual> = store.Table() }
 pub State is store.Tables
 
@@ -33,7 +37,7 @@ pub const database = saved_state.Database<State>.new()
 // The manuals that customers can be sent.
 pub fn State.published(self) -> List<Listing> {
   @manuals.all().to_list().filter_map(((id, manual)) => {
-    if manual.status is :published { Listing { id, coverage: manual.coverage } } else { none }
+    if manual.status is :published { manual.listing(id) } else { none }
   })
 }
 
@@ -58,11 +62,52 @@ pub fn State.add(edit self, upload: Listing, document: Document) -> Tie? {
   tie
 }
 
+// Publishes a held upload, and removes the manual that it replaces, if any. If that would cause a
+// tie, it changes nothing and returns the tie.
+pub fn State.publish(edit self, id: Str, replaces: Text?) -> Tie? {
+  manual = error.found(@manuals.get(id))
+  if manual.status is not :held {
+    fail error.conflict("That manual is already published.", code: "not_held")
+  }
+
+  if replaces is some(old_id) {
+    replaced = error.found(@manuals.get(old_id))
+    if replaced.status is not :published {
+      fail error.conflict("Only a published manual can be replaced.", code: "not_published")
+    }
+
+    tie = ties.after_replacing(@published(), replaced.listing(old_id), manual.listing(id))
+    if tie is not none { return tie }
+    @manuals.remove(old_id)
+  } else {
+    tie = ties.after_adding(@published(), manual.listing(id))
+    if tie is not none { return tie }
+  }
+
+  @manuals.put(id, Manual { ..manual, status: :published })
+  none
+}
+
+// Removes a manual, unless it's needed to settle a tie, which it then returns.
+pub fn State.remove(edit self, id: Str) -> Tie? {
+  manual = error.found(@manuals.get(id))
+  if manual.status is :published {
+    tie = ties.after_removing(@published(), manual.listing(id))
+    if tie is not none { return tie }
+  }
+
+  @manuals.remove(id)
+  none
+}
+
 pub State is saved_state.Stored {
   keeps_files = true
 
-  fn rules(_before: State, after: State, edit tx: Tx) {
+  fn rules(before: State, after: State, edit tx: Tx) {
     State { manuals } = after  // A new table won't compile until it's listed here.
+
+    by_editor = manuals.all_old_rows(before.manuals, _ => tx.role >= access.editor_role)
+    tx.guard_rule("only an editor can change or remove a stored manual", by_editor)
 
     tx.guard_rule(
       "the library stays within its quota",
