@@ -10,6 +10,7 @@ import server/saved_state
 import ./access
 import ./lookup
 import ./manuals
+import ./reports
 import ./state { database }
 
 const max_bytes_per_writer = 100 << 30
@@ -17,6 +18,7 @@ const max_bytes_per_writer = 100 << 30
 fn add_routes(edit router: http.Router<Text>) {
   lookup.add_routes(edit router)
   manuals.add_routes(edit router)
+  reports.add_routes(edit router)
   router.health("/healthz", () => true)
 }
 

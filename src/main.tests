@@ -280,3 +280,21 @@ test "a customer who asks during a replacement gets one edition or the other" {
     }))
   })
 }
+
+fn gaps(scope: Str) -> Text { editor().get("/reports/gaps?{scope}").json_at("gaps") }
+
+test "gaps are reported as conditions, within the scope that's asked for" {
+  with_server(() => {
+    expect gaps("") == `[{}]`
+    _ = published("x1", "models=x1&version_from=2")
+    _ = published("x2", "models=x2&version_from=2")
+    _ = held("eu", "regions=eu")
+    expect gaps("")
+      == `[{"models":["x1","x2"],"version_before":"2.0.0"},{"except_models":["x1","x2"]}]`
+    expect gaps("models=x1,x3&version_from=3") == `[{"models":["x3"],"version_from":"3.0.0"}]`
+
+    _ = published("fill", "models=x1,x2&version_before=2.0.0")
+    expect gaps("models=x1,x2") == "[]"
+    expect editor().get("/reports/gaps?model=x1").status() == 400
+  })
+}
