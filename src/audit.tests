@@ -1,4 +1,4 @@
-import ./sketch { Sketch, listings, points }
+import ./sketch { Sketch, best_at, ids, listings, points }
 
 test "an uncovered device is in one gap, and any other is in none" (
   sketches: [Sketch; 5],
@@ -31,5 +31,34 @@ test "no two gaps could be written as one" (sketches: [Sketch; 5]) {
         * ((try versions.max()) - (try versions.min()) + 1)
       expect both.size < enclosing
     }
+  }
+}
+
+test "the unreachable manuals are those that are best for no device" (sketches: [Sketch; 8]) {
+  // Manuals seldom hide one another unless they differ in just one or two ways.
+  library = match each(0..3) {
+    0 => sketches.map(manual => manual)
+    1 => sketches.map(manual => Sketch { models: manual.models, made: manual.made })
+    else => sketches.map(manual => Sketch { regions: manual.regions, versions: manual.versions })
+  }
+
+  var expected = ids(listings(library))
+  for point in points { expected = expected.difference(best_at(library, point)) }
+  expect ids(unreachable(listings(library))) == expected
+}
+
+test "an upload's conflicts have just the devices where it would tie" (uploads: [Sketch; 8]) {
+  var library = List<Sketch>()
+  for upload in uploads {
+    with_upload = library + [upload]
+    found = conflicts(listings(library), listings(with_upload)[library.size])
+    for point in points {
+      best = best_at(with_upload, point)
+      rivals = best.filter(id => best.size > 1 and id != "{library.size}")
+      reported = found.filter(conflict => conflict.overlap.any(area => area.has(point.device())))
+      expect reported.map(conflict => conflict.rival_id) == rivals.keys().sorted()
+    }
+
+    if found.is_empty() { library = with_upload }
   }
 }

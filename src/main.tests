@@ -298,3 +298,45 @@ test "gaps are reported as conditions, within the scope that's asked for" {
     expect editor().get("/reports/gaps?model=x1").status() == 400
   })
 }
+
+test "a held upload's conflicts shrink as they're settled" {
+  with_server(() => {
+    _ = published("x1", "models=x1")
+    x2 = published("x2", "models=x2")
+    id = held("eu", "regions=eu,uk")
+    expect editor().get("/reports/conflicts").int_at("held.0.conflicts.size") == 2
+
+    expect remove(x2).status() == 204
+    _ = published("uk", "models=x1&regions=uk")
+    report = editor().get("/reports/conflicts")
+    expect report.int_at("held.size") == 1 and report.text_at("held.0.manual.id") == id
+    expect report.int_at("held.0.conflicts.size") == 1
+    expect report.text_at("held.0.conflicts.0.rival.title") == "x1"
+    expect report.text_at("held.0.conflicts.0.example.region") == "eu"
+    expect report.json_at("held.0.conflicts.0.overlap") == `[{"models":["x1"],"regions":["eu"]}]`
+
+    _ = published("rest", "models=x1&regions=eu")
+    expect editor().get("/reports/conflicts").json_at("held.0.conflicts") == "[]"
+    expect publish(id).status() == 204
+    expect editor().get("/reports/conflicts").json_at("held") == "[]"
+  })
+}
+
+test "a manual is unreachable once others cover all of it between them" {
+  with_server(() => {
+    _ = published("general", "models=x1")
+    _ = held("duplicate", "models=x1")
+    _ = published("early", "models=x1&made_before=2024-02-29")
+    _ = published("late", "models=x1&made_from=2024-03-01")
+    expect editor().get("/reports/unreachable").json_at("unreachable") == "[]"
+
+    leap_day = published("leap", "models=x1&made_from=2024-02-29&made_before=2024-03-01")
+    report = editor().get("/reports/unreachable")
+    expect report.int_at("unreachable.size") == 1
+    expect report.text_at("unreachable.0.manual.title") == "general"
+    expect report.text_at("unreachable.0.served_instead.title") == "early"
+
+    expect remove(leap_day).status() == 204
+    expect editor().get("/reports/unreachable").json_at("unreachable") == "[]"
+  })
+}

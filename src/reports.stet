@@ -4,10 +4,16 @@ import server/http { Request }
 import server/verbs { Verbs }
 import ./access { Editor }
 import ./audit
-import ./conditions { Conditions, CoverageView }
-import ./state { database }
+import ./conditions { Conditions, CoverageView, DeviceView }
+import ./manuals { Paging }
+import ./ranking
+import ./state { database, State }
 
-pub fn add_routes(edit router: http.Router<Text>) { router.read("GET /reports/gaps", gaps) }
+pub fn add_routes(edit router: http.Router<Text>) {
+  router.read("GET /reports/gaps", gaps)
+  router.read("GET /reports/conflicts", conflicts)
+  router.read("GET /reports/unreachable", unreachable)
+}
 
 data Gaps is Json { gaps: List<CoverageView> }
 
@@ -16,5 +22,61 @@ fn gaps(_: Editor, request: Request, given: Conditions) -> Gaps {
   scope = given.coverage()
   database.read(request, state => {
     Gaps { gaps: audit.gaps(state.published(), scope).map(gap => CoverageView.of(gap)) }
+  })
+}
+
+data Mention is Json { id: Text, title: Text }
+
+fn mention(state: State, id: Str) -> Mention {
+  manual = state.manuals.get(id) else panic("a report only names stored manuals")
+  Mention { id, title: manual.document.title }
+}
+
+data ConflictView is Json { rival: Mention, example: DeviceView, overlap: List<CoverageView> }
+data Held is Json { manual: Mention, conflicts: List<ConflictView> }
+data HeldPage is Json { held: List<Held>, next: Text? }
+
+// Published manuals never tie with each other, so every conflict belongs to a held upload.
+fn conflicts(_: Editor, request: Request, paging: Paging) -> HeldPage {
+  database.read(request, state => {
+    library = state.published()
+    page = state.manuals.all().page(paging.from, paging.limit, (id, manual) => {
+      if manual.status is not :held { return none }
+      found = audit.conflicts(library, manual.listing(id)).map(conflict => ConflictView {
+        rival: mention(state, conflict.rival_id),
+        example: DeviceView.of(conflict.overlap[0].example()),
+        overlap: conflict.overlap.map(area => CoverageView.of(area)),
+      })
+
+      Held { manual: mention(state, id), conflicts: found }
+    })
+
+    HeldPage { held: page.items, next: page.next }
+  })
+}
+
+data Hidden is Json {
+  manual: Mention,
+  coverage: CoverageView,
+  example: DeviceView,
+  served_instead: Mention,
+}
+
+data Unreachable is Json { unreachable: List<Hidden> }
+
+fn unreachable(_: Editor, request: Request) -> Unreachable {
+  database.read(request, state => {
+    library = state.published()
+    hidden = audit.unreachable(library).map(manual => {
+      example = manual.coverage.example()
+      Hidden {
+        manual: mention(state, manual.id),
+        coverage: CoverageView.of(manual.coverage.value),
+        example: DeviceView.of(example),
+        served_instead: mention(state, ranking.best_for(library, example)[0].id),
+      }
+    })
+
+    Unreachable { unreachable: hidden }
   })
 }

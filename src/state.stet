@@ -27,7 +27,7 @@ pub type Status = published | held
 // Reading a row copies it, and a lookup reads them all, so the large parts are Frozen.
 pub data Manual { status: Status, coverage: Frozen<Coverage>, document: Frozen<Document> }
 
-fn Manual.listing(self, id: Str) -> Listing { Listing { id, coverage: @coverage } }
+pub fn Manual.listing(self, id: Str) -> Listing { Listing { id, coverage: @coverage } }
 
 pub type State { pub readonly manuals: store.Table<Text, Manual> = store.Table() }
 pub State is store.Tables
