@@ -13,7 +13,7 @@ pub fn gaps(library: [Listing], scope: Coverage) -> List<Coverage> {
 // The manuals that are overridden for every device that they cover.
 pub fn unreachable(library: [Listing]) -> List<Listing> {
   var reached = Set<Text>()
-  for cell in survey.cells(library, coverage.everything) {
+  for cell in survey.cells(library, coverage.everything()) {
     for manual in cell.best { reached.add(manual.id) }
   }
 

@@ -17,11 +17,11 @@ test "models that lack the same thing share one gap" {
     Sketch { models: 2, made: :late },
     Sketch { models: 4 },
   ])
-  expect gaps(library, coverage.everything) == [Sketch { models: 3, made: :start }.coverage()]
+  expect gaps(library, coverage.everything()) == [Sketch { models: 3, made: :start }.coverage()]
 }
 
 test "no two gaps could be written as one" (sketches: [Sketch; 5]) {
-  found = gaps(listings(sketches), coverage.everything)
+  found = gaps(listings(sketches), coverage.everything())
   for at, a in found {
     for b in found[..at] {
       both = points.filter(point => a.has(point.device()) or b.has(point.device()))

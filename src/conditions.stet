@@ -80,9 +80,12 @@ pub fn refuse_unknown(request: http.Request, others: [Str] = []) {
 }
 
 fn names_allowed(only: CommaList?, except: CommaList?) -> Names? {
-  var allowed = names.all
-  if only is some(listed) { allowed = :only(listed.list) }
-  if except is some(listed) { allowed = allowed.intersection(:except(listed.list)) }
+  var allowed = names.all()
+  if only is some(listed) { allowed = :only(Frozen.of(listed.list)) }
+  if except is some(listed) {
+    allowed = allowed.intersection(:except(Frozen.of(listed.list)))
+  }
+
   if allowed.is_empty() { none } else { allowed }
 }
 

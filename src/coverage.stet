@@ -22,11 +22,8 @@ pub data Coverage { models: Names, regions: Names, made: Span, versions: Span }
     and made.is_inside(all_dates)
     and versions.is_inside(all_versions)
 
-pub const everything = Coverage {
-  models: names.all,
-  regions: names.all,
-  made: all_dates,
-  versions: all_versions,
+pub fn everything() -> Coverage {
+  Coverage { models: names.all(), regions: names.all(), made: all_dates, versions: all_versions }
 }
 
 // What it means to cover a device. All the claims about coverage come down to this.

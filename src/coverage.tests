@@ -13,6 +13,6 @@ test "overlapping and overriding agree with trying every device" (a: Sketch, b: 
 }
 
 test "an example's made-up name isn't one that's left out" {
-  area = Coverage { ..everything, models: :except(["other", "other-2"]) }
+  area = Coverage { ..everything(), models: :except(Frozen.of(["other", "other-2"])) }
   expect area.example().model == "other-3"
 }

@@ -11,8 +11,8 @@ pub spec fn are_halves(a: Coverage, b: Coverage, whole: Coverage) -> Bool {
 }
 
 fn split_names(whole: Names, by: Names) -> (Names, Names)? {
-  (inside, outside) = (whole.intersection(by), whole.intersection(by.complement()))
-  if inside.is_empty() or outside.is_empty() { none } else { (inside, outside) }
+  if whole.is_inside(by) or not whole.overlaps(by) { return none }
+  (whole.intersection(by), whole.intersection(by.complement()))
 }
 
 fn split_span(whole: Span, at: Int) -> (Span, Span)? {
@@ -55,9 +55,31 @@ fn edges_of(manual: Coverage) -> List<Cut> {
   ]
 }
 
-// Guesses how much work is left in a half. Squaring favors a cut that shares the manuals evenly.
-fn work_in(half: Coverage, manuals: [Listing]) -> Int {
-  manuals.count(manual => manual.coverage.overlaps(half)).pow(2)
+// Half of the names in `area` that the manuals list. They're taken in the order that they're met,
+// so that a family of models tends to stay together.
+fn half_of_names(area: Names, manuals: [Listing], condition: fn(Coverage) -> Names) -> Names {
+  var met = Set<Text>()
+  for manual in manuals { met.extend(condition(manual.coverage.value).listed()) }
+  listed = met.keys().filter(name => area.has(name))
+  :only(Frozen.of(names.list_of(listed[..listed.size / 2])))
+}
+
+const sample_size = 16
+
+fn sample_of(manuals: [Listing]) -> List<read Coverage> {
+  var sample = List<read Coverage>()
+  count = min(manuals.size, sample_size)
+  for at in 0..count {
+    sample.push(manuals[at * manuals.size / count].coverage.value)
+  }
+
+  sample
+}
+
+// Guesses how much work a cut leaves. Squaring favors one that shares the manuals evenly.
+fn work_after(halves: (Coverage, Coverage), sample: [read Coverage]) -> Int {
+  sample.count(manual => manual.overlaps(halves.0)).pow(2)
+    + sample.count(manual => manual.overlaps(halves.1)).pow(2)
 }
 
 // Cuts an area in two, given the manuals that cover some of it but not all.
@@ -65,8 +87,32 @@ pub fn halve(area: Coverage, crossing: [Listing]) -> (Coverage, Coverage) {
   require not crossing.is_empty()
   claim are_halves(result.0, result.1, area)
 
-  edges_of(crossing[crossing.size / 2].coverage.value)
+  // A manual for all of the area's models would be on both sides of every cut between models, and
+  // be surveyed again for each. So the edges of those are used first.
+  general = crossing.filter(manual => area.models.is_inside(manual.coverage.models))
+  guide = if general.is_empty() { crossing[crossing.size / 2] } else { general[general.size / 2] }
+
+  sample = sample_of(crossing)
+  var best = edges_of(guide.coverage.value)
       .filter_map(cut => split(area, cut))
-      .min_by(((a, b)) => work_in(a, crossing) + work_in(b, crossing))
+      .min_by(halves => work_after(halves, sample))
     else panic("a manual that covers part of an area has an edge inside it")
+
+  is_even_enough = work_after(best, sample) <= sample_size * sample_size * 3 / 4
+  if crossing.size <= sample_size or is_even_enough { return best }
+
+  // If each manual has models of its own, cuts along edges only peel off one manual at a time.
+  var others: List<Cut> = [
+    :regions(half_of_names(area.regions, crossing, manual => manual.regions)),
+  ]
+  if general.is_empty() {
+    others.push(:models(half_of_names(area.models, crossing, manual => manual.models)))
+  }
+
+  for cut in others {
+    halves = split(area, cut) else continue
+    if work_after(halves, sample) < work_after(best, sample) { best = halves }
+  }
+
+  best
 }

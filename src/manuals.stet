@@ -17,10 +17,14 @@ pub fn add_routes(edit router: http.Router<Text>) {
   router.read("GET /manuals", list)
   router.read("GET /manuals/:id", show)
   router.stream("GET /manuals/:id/file", download)
-  router.write("POST /manuals/:id/publish", publish)
-  router.write("DELETE /manuals/:id", remove)
-  router.with(http.Options { max_body: max_file_bytes, stream_body: true }, group => {
-    group.write_stream("POST /manuals", upload)
+
+  // A manual for every device has to be compared with the whole library.
+  router.with(http.Options { cpu: 1s }, changes => {
+    changes.write("POST /manuals/:id/publish", publish)
+    changes.write("DELETE /manuals/:id", remove)
+    changes.with(http.Options { max_body: max_file_bytes, stream_body: true }, uploads => {
+      uploads.write_stream("POST /manuals", upload)
+    })
   })
 }
 

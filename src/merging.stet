@@ -9,8 +9,8 @@ fn ignoring(area: Coverage, axis: Axis) -> Coverage {
   match axis {
     :versions => Coverage { ..area, versions: all_versions }
     :made => Coverage { ..area, made: all_dates }
-    :regions => Coverage { ..area, regions: names.all }
-    :models => Coverage { ..area, models: names.all }
+    :regions => Coverage { ..area, regions: names.all() }
+    :models => Coverage { ..area, models: names.all() }
   }
 }
 
@@ -47,12 +47,7 @@ fn join_pairs(areas: [Coverage], axis: Axis) -> List<Coverage> {
 
 type NamesKey = (Bool, [Text])
 
-fn names_key(allowed: Names) -> NamesKey {
-  match allowed {
-    :only(list) => (false, list[..])
-    :except(list) => (true, list[..])
-  }
-}
+fn names_key(allowed: Names) -> NamesKey { (allowed is :except(_), allowed.listed()) }
 
 fn sort_key(area: Coverage) -> (NamesKey, NamesKey, [Int; 4]) {
   edges = [area.made.from, area.made.before, area.versions.from, area.versions.before]

@@ -2,9 +2,11 @@
 // names what it leaves out.
 
 pub type NameList = List<Text> where it.is_sorted()
-pub type Names = only(NameList) | except(NameList)
 
-pub const all: Names = :except([])
+// The lists are Frozen, since thousands of a survey's cells may have the same one.
+pub type Names = only(Frozen<NameList>) | except(Frozen<NameList>)
+
+pub fn all() -> Names { :except(Frozen.of([])) }
 
 pub fn list_of(names: [Text]) -> NameList {
   claim every name: Text { result.has(name) == names.has(name) }
@@ -47,6 +49,12 @@ pub fn Names.has(self, name: Text) -> Bool {
   match self {
     :only(list) => is_listed(name, list)
     :except(list) => not is_listed(name, list)
+  }
+}
+
+pub fn Names.listed(self) -> [Text] {
+  match self {
+    :only(list) | :except(list) => list.value
   }
 }
 
@@ -117,9 +125,9 @@ pub fn Names.intersection(self, other: Names) -> Names {
   claim every name: Text { result.holds(name) == (@holds(name) and other.holds(name)) }
 
   match (self, other) {
-    (:only(mine), _) => :only(mine.filter(name => other.has(name)))
-    (_, :only(theirs)) => :only(theirs.filter(name => @has(name)))
-    (:except(mine), :except(theirs)) => :except(list_of(mine + theirs))
+    (:only(mine), _) => :only(Frozen.of(mine.filter(name => other.has(name))))
+    (_, :only(theirs)) => :only(Frozen.of(theirs.filter(name => @has(name))))
+    (:except(mine), :except(theirs)) => :except(Frozen.of(list_of(mine.value + theirs.value)))
   }
 }
 

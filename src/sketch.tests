@@ -65,7 +65,7 @@ pub fn best_at(library: [Sketch], point: Point) -> Set<Text> {
 fn names_in(mask: SlotMask) -> Names {
   has_others = has_slot(mask, 2)
   listed = [0, 1].filter(slot => has_slot(mask, slot) != has_others).map(slot => slot_names[slot])
-  if has_others { :except(listed) } else { :only(listed) }
+  if has_others { :except(Frozen.of(listed)) } else { :only(Frozen.of(listed)) }
 }
 
 fn Run.span(self, all: Span) -> Span {

@@ -36,9 +36,12 @@ pub const database = saved_state.Database<State>.new()
 
 // The manuals that customers can be sent.
 pub fn State.published(self) -> List<Listing> {
-  @manuals.all().to_list().filter_map(((id, manual)) => {
-    if manual.status is :published { manual.listing(id) } else { none }
+  var library = List<Listing>()
+  @manuals.with_prefix("", (id, manual) => {
+    if manual.status is :published { library.push(manual.listing(id)) }
   })
+
+  library
 }
 
 pub fn State.manual_for(self, device: Device) -> Manual? {

@@ -15,4 +15,4 @@ test "each device in the area is in one cell, which has the model's best manuals
   }
 }
 
-expect cells([], coverage.everything) == [Cell { area: coverage.everything, best: [] }]
+expect cells([], coverage.everything()) == [Cell { area: coverage.everything(), best: [] }]
