@@ -1,6 +1,6 @@
 // Finds the best manuals for every device in an area at once. Ties, gaps and unreachable manuals
 // are all read from the result.
-import ./coverage { Coverage, Device }
+import ./coverage { Coverage, Device, lies_inside }
 import ./cuts
 import ./ranking { Listing, beats, is_best }
 
@@ -10,11 +10,60 @@ pub data Cell { area: Coverage, best: List<Listing> }
 // Devices that are still to be surveyed, and the manuals that may be best for one of them.
 data Patch { area: Coverage, candidates: List<Listing> }
 
-type Step = settled(Cell) | halved(Patch, Patch)
+spec fn has_no_repeats(manuals: [Listing]) -> Bool {
+  every j in 0..manuals.size {
+    every i in 0..j { manuals[i] != manuals[j] }
+  }
+}
 
-fn Patch.step(self) -> Step {
+pub spec fn Cell.is_right(self, library: [Listing]) -> Bool {
+  has_no_repeats(@best) and every device: Device {
+    if @area.holds(device) {
+      every manual: Listing { @best.has(manual) == is_best(library, manual, device) }
+    }
+  }
+}
+
+// A manual for the device is only left out of the candidates if one of them overrides it.
+spec fn suffice(candidates: [Listing], library: [Listing], device: Device) -> Bool {
+  (every candidate in candidates { library.has(candidate) }) and every manual in library {
+    if manual.coverage.holds(device) {
+      candidates.has(manual)
+        or any other in candidates { other.coverage.holds(device) and beats(other, manual) }
+    }
+  }
+}
+
+spec fn suffice_in(area: Coverage, candidates: [Listing], library: [Listing]) -> Bool {
+  every device: Device {
+    if area.holds(device) { suffice(candidates, library, device) }
+  }
+}
+
+spec fn are_rivals_for(area: Coverage, manuals: [Listing]) -> Bool {
+  has_no_repeats(manuals) and every manual in manuals {
+    lies_inside(area, manual.coverage.value) and every other in manuals { not beats(other, manual) }
+  }
+}
+
+// Returns the best of the candidates that cover the whole patch, and those that cover part of it.
+fn Patch.narrow(self) -> (List<Listing>, List<Listing>) {
+  claim are_rivals_for(@area, result.0)
+  claim suffice_in(@area, result.1 + result.0, @candidates)
+
   var covering = List<Listing>(), crossing = List<Listing>()
-  for manual in @candidates {
+  for at, manual in @candidates {
+    invariant every kept in covering {
+      @candidates.has(kept) and lies_inside(@area, kept.coverage.value)
+    }
+
+    invariant every kept in crossing { @candidates.has(kept) }
+    invariant every seen in @candidates[..at] {
+      covering.has(seen)
+        or crossing.has(seen)
+        or every device: Device { not (seen.coverage.holds(device) and @area.holds(device)) }
+    }
+
     if not manual.coverage.overlaps(@area) { continue }
     if @area.is_inside(manual.coverage.value) {
       covering.push(manual)
@@ -23,26 +72,49 @@ fn Patch.step(self) -> Step {
     }
   }
 
-  best = ranking.innermost(covering)
-  if crossing.is_empty() { return :settled(Cell { area: @area, best }) }
-
-  (a, b) = cuts.halve(@area, crossing)
-  candidates = crossing + best
-  :halved(Patch { area: a, candidates }, Patch { area: b, candidates })
+  (ranking.innermost(covering), crossing)
 }
 
 // Halves the area again and again, until no manual's edge crosses any piece.
 pub fn cells(library: [Listing], area: Coverage) -> List<Cell> {
+  claim every cell in result { cell.is_right(library) }
+  claim every device: Device {
+    area.holds(device) == any cell in result { cell.area.holds(device) }
+  }
+
   var done = List<Cell>(), waiting: List<Patch> = [Patch { area, candidates: library }]
   while waiting.pop() is some(patch) {
-    match patch.step() {
-      :settled(cell) => done.push(cell)
-      :halved(a, b) => {
-        waiting.push(b)
-        waiting.push(a)
-      }
+    invariant every cell in done { cell.is_right(library) }
+    invariant every next in waiting { suffice_in(next.area, next.candidates, library) }
+    invariant every device: Device {
+      area.holds(device)
+        == ((any cell in done { cell.area.holds(device) })
+          or any next in waiting { next.area.holds(device) })
+    }
+
+    (best, crossing) = patch.narrow()
+    proof narrowing_twice(patch.area, crossing + best, patch.candidates, library)
+    if crossing.is_empty() {
+      cell = Cell { area: patch.area, best }
+      proof rivals_are_best(cell, library)
+      done.push(cell)
+    } else {
+      (a, b) = cuts.halve(patch.area, crossing)
+      candidates = crossing + best
+      waiting.push(Patch { area: b, candidates })
+      waiting.push(Patch { area: a, candidates })
     }
   }
 
   done
+}
+
+proof fn narrowing_twice(area: Coverage, few: [Listing], more: [Listing], library: [Listing]) {
+  require suffice_in(area, few, more), suffice_in(area, more, library)
+  claim suffice_in(area, few, library)
+}
+
+proof fn rivals_are_best(cell: Cell, library: [Listing]) {
+  require are_rivals_for(cell.area, cell.best), suffice_in(cell.area, cell.best, library)
+  claim cell.is_right(library)
 }
