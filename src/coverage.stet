@@ -23,6 +23,8 @@ pub data Coverage { models: Names, regions: Names, made: Span, versions: Span }
     and versions.is_inside(all_versions)
 
 pub fn everything() -> Coverage {
+  claim every device: Device { result.holds(device) }
+
   Coverage { models: names.all(), regions: names.all(), made: all_dates, versions: all_versions }
 }
 
@@ -95,6 +97,17 @@ pub fn Coverage.overrides(self, other: Coverage) -> Bool {
   @is_inside(other) and not other.is_inside(self)
 }
 
+pub spec fn Coverage.member(self) -> Device {
+  claim @holds(result)
+
+  Device {
+    model: @models.member(),
+    region: @regions.member(),
+    made: @made.from,
+    version: @versions.from,
+  }
+}
+
 // Takes a device that's inside, and varies one of its four properties at a time.
 proof fn each_condition_lies_inside(inner: Coverage, outer: Coverage) {
   claim if lies_inside(inner, outer) {
@@ -109,13 +122,7 @@ proof fn each_condition_lies_inside(inner: Coverage, outer: Coverage) {
   }
 
   if lies_inside(inner, outer) {
-    device = Device {
-      model: inner.models.member(),
-      region: inner.regions.member(),
-      made: inner.made.from,
-      version: inner.versions.from,
-    }
-
+    device = inner.member()
     prove outer.holds(Device { ..device, made: inner.made.from })
     prove outer.holds(Device { ..device, made: inner.made.before - 1 })
     prove outer.holds(Device { ..device, version: inner.versions.from })

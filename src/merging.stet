@@ -1,6 +1,14 @@
 // Describes a set of devices in fewer pieces than a survey cut it into.
-import ./coverage { Coverage, Span, all_dates, all_versions }
+import ./coverage { Coverage, Device, Span, all_dates, all_versions }
 import ./names { Names }
+
+pub spec fn hold(areas: [Coverage], device: Device) -> Bool {
+  any area in areas { area.holds(device) }
+}
+
+pub spec fn have_same_devices(a: [Coverage], b: [Coverage]) -> Bool {
+  every device: Device { hold(a, device) == hold(b, device) }
+}
 
 type Axis = versions | made | regions | models
 
@@ -19,6 +27,10 @@ fn join_spans(a: Span, b: Span) -> Span? {
 }
 
 fn join(a: Coverage, b: Coverage, axis: Axis) -> Coverage? {
+  claim if result is some(both) {
+    every device: Device { both.holds(device) == (a.holds(device) or b.holds(device)) }
+  }
+
   if ignoring(a, axis) != ignoring(b, axis) { return none }
   match axis {
     :versions => Coverage { ..a, versions: try join_spans(a.versions, b.versions) }
@@ -31,8 +43,12 @@ fn join(a: Coverage, b: Coverage, axis: Axis) -> Coverage? {
 // Joins each area to at most one neighbor. Gathering a long run into one area, an item at a time,
 // would copy its growing list of names at every step.
 fn join_pairs(areas: [Coverage], axis: Axis) -> List<Coverage> {
+  claim have_same_devices(result, areas)
+
   var joined = List<Coverage>(), at = 0
   while at < areas.size {
+    invariant at <= areas.size and have_same_devices(joined, areas[..at])
+
     if at + 1 < areas.size and join(areas[at], areas[at + 1], axis) is some(both) {
       joined.push(both)
       at += 2
@@ -55,11 +71,15 @@ fn sort_key(area: Coverage) -> (NamesKey, NamesKey, [Int; 4]) {
 }
 
 fn merge_along(areas: [Coverage], axis: Axis) -> List<Coverage> {
+  claim have_same_devices(result, areas)
+
   var keyed = areas.map(area => (ignoring(area, axis), area))
   keyed.sort_by(((rest, area)) => (sort_key(rest), sort_key(area)))
 
   var merged = keyed.map(((_, area)) => area)
   loop {
+    invariant have_same_devices(merged, areas)
+
     count = merged.size
     merged = join_pairs(merged, axis)
     if merged.size == count { return merged }
@@ -68,8 +88,12 @@ fn merge_along(areas: [Coverage], axis: Axis) -> List<Coverage> {
 
 // Joins areas that don't overlap until no two can be joined. That isn't always the fewest possible.
 pub fn merge(areas: [Coverage]) -> List<Coverage> {
+  claim have_same_devices(result, areas)
+
   var merged = copy areas
   loop {
+    invariant have_same_devices(merged, areas)
+
     count = merged.size
     for axis in Axis.all { merged = merge_along(merged, axis) }
     if merged.size == count { return merged.sorted_by(area => sort_key(area)) }

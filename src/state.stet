@@ -34,17 +34,61 @@ pub State is store.Tables
 
 pub const database = saved_state.Database<State>.new()
 
+spec fn State.is_published(self, listing: Listing) -> Bool {
+  @manuals.row(listing.id) is some(manual)
+    and manual.status is :published
+    and manual.coverage == listing.coverage
+}
+
+spec fn State.is_best(self, manual: Listing, device: Device) -> Bool {
+  @is_published(manual) and manual.coverage.holds(device) and every other: Listing {
+    not (@is_published(other) and other.coverage.holds(device) and ranking.beats(other, manual))
+  }
+}
+
+spec fn State.has_no_ties(self) -> Bool {
+  every tie: Tie {
+    tie.first == tie.second
+      or not (@is_best(tie.first, tie.device) and @is_best(tie.second, tie.device))
+  }
+}
+
+pub proof fn a_new_library_has_no_ties() { claim State {}.has_no_ties() }
+
 // The manuals that customers can be sent.
 pub fn State.published(self) -> List<Listing> {
+  claim every listing: Listing { result.has(listing) == @is_published(listing) }
+
   var library = List<Listing>()
-  @manuals.with_prefix("", (id, manual) => {
-    if manual.status is :published { library.push(manual.listing(id)) }
-  })
+  for row in @manuals.all() {
+    invariant every listing: Listing {
+      if @is_published(listing) { library.has(listing) or _rest.rows_left().has(listing.id) }
+    }
+
+    manual = row.value()
+    if manual.status is :published {
+      library.push(Listing { id: row.key(), coverage: manual.coverage })
+    }
+  }
 
   library
 }
 
 pub fn State.manual_for(self, device: Device) -> Manual? {
+  // A customer gets a published manual that covers their device.
+  claim if result is some(manual) {
+    manual.status is :published and manual.coverage.holds(device)
+  }
+
+  // If a published manual covers it, they get that one or one that lies strictly inside it.
+  claim every other: Listing {
+    if @is_published(other) and other.coverage.holds(device) {
+      result is some(manual)
+        and (identical(result, @manuals.row(other.id))
+          or coverage.lies_strictly_inside(manual.coverage.value, other.coverage.value))
+    }
+  }
+
   match ranking.best_for(@published(), device) {
     [] => none
     [best] => @manuals.get(best.id)
@@ -54,6 +98,14 @@ pub fn State.manual_for(self, device: Device) -> Manual? {
 
 // Publishes an upload, or else holds it and returns the tie that it would cause.
 pub fn State.add(edit self, upload: Listing, document: Document) -> Tie? {
+  claim if (old self).has_no_ties() { @has_no_ties() }
+
+  // An upload is held exactly when there's an example, and that device really would have a tie.
+  claim @manuals.row(upload.id) is some(manual)
+    and manual.coverage == upload.coverage
+    and (manual.status is :held) == (result is not none)
+  claim if result is some(tie) { tie.is_real_in((old self).published() + [upload]) }
+
   tie = ties.after_adding(@published(), upload)
   status = if tie is none { Status.published } else { Status.held }
   @manuals.insert(upload.id, Manual {
@@ -68,6 +120,8 @@ pub fn State.add(edit self, upload: Listing, document: Document) -> Tie? {
 // Publishes a held upload, and removes the manual that it replaces, if any. If that would cause a
 // tie, it changes nothing and returns the tie.
 pub fn State.publish(edit self, id: Str, replaces: Text?) -> Tie? {
+  claim if (old self).has_no_ties() { @has_no_ties() }
+
   manual = error.found(@manuals.get(id))
   if manual.status is not :held {
     fail error.conflict("That manual is already published.", code: "not_held")
@@ -93,6 +147,8 @@ pub fn State.publish(edit self, id: Str, replaces: Text?) -> Tie? {
 
 // Removes a manual, unless it's needed to settle a tie, which it then returns.
 pub fn State.remove(edit self, id: Str) -> Tie? {
+  claim if (old self).has_no_ties() { @has_no_ties() }
+
   manual = error.found(@manuals.get(id))
   if manual.status is :published {
     tie = ties.after_removing(@published(), manual.listing(id))
@@ -108,6 +164,11 @@ pub State is saved_state.Stored {
 
   fn rules(before: State, after: State, edit tx: Tx) {
     State { manuals } = after  // A new table won't compile until it's listed here.
+
+    // No route leaves a device with two equally good manuals.
+    if not tx.skips_proof {
+      proved require if before.has_no_ties() { after.has_no_ties() }
+    }
 
     by_editor = manuals.all_old_rows(before.manuals, _ => tx.role >= access.editor_role)
     tx.guard_rule("only an editor can change or remove a stored manual", by_editor)

@@ -19,7 +19,8 @@ spec fn has_no_repeats(manuals: [Listing]) -> Bool {
 pub spec fn Cell.is_right(self, library: [Listing]) -> Bool {
   has_no_repeats(@best) and every device: Device {
     if @area.holds(device) {
-      every manual: Listing { @best.has(manual) == is_best(library, manual, device) }
+      (every manual: Listing { @best.has(manual) == is_best(library, manual, device) })
+        and @best.is_empty() == not any manual in library { manual.coverage.holds(device) }
     }
   }
 }
