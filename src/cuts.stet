@@ -55,13 +55,21 @@ fn edges_of(manual: Coverage) -> List<Cut> {
   ]
 }
 
-// Half of the names in `area` that the manuals list. They're taken in the order that they're met,
-// so that a family of models tends to stay together.
-fn half_of_names(area: Names, manuals: [Listing], condition: fn(Coverage) -> Names) -> Names {
-  var met = Set<Text>()
-  for manual in manuals { met.extend(condition(manual.coverage.value).listed()) }
-  listed = met.keys().filter(name => area.has(name))
-  :only(Frozen.of(names.list_of(listed[..listed.size / 2])))
+// The names that about half of the manuals list. Those that one manual is the first to list stay
+// together and count as one, so that a large family of models doesn't outweigh many small ones.
+fn half_of_names(area: Names, conditions: [Names]) -> Names {
+  var met = Set<Text>(), family_starts = List<Size>()
+  for condition in conditions.sorted_by(each => each.listed().size) {
+    start = met.size
+    for name in condition.listed() {
+      if not met.has(name) and area.has(name) { met.add(name) }
+    }
+
+    if met.size > start { family_starts.push(start) }
+  }
+
+  middle = if family_starts.is_empty() { 0 } else { family_starts[family_starts.size / 2] }
+  :only(Frozen.of(names.list_of(met.keys()[..middle])))
 }
 
 const sample_size = 16
@@ -103,10 +111,10 @@ pub fn halve(area: Coverage, crossing: [Listing]) -> (Coverage, Coverage) {
 
   // If each manual has models of its own, cuts along edges only peel off one manual at a time.
   var others: List<Cut> = [
-    :regions(half_of_names(area.regions, crossing, manual => manual.regions)),
+    :regions(half_of_names(area.regions, crossing.map(manual => manual.coverage.regions))),
   ]
   if general.is_empty() {
-    others.push(:models(half_of_names(area.models, crossing, manual => manual.models)))
+    others.push(:models(half_of_names(area.models, crossing.map(manual => manual.coverage.models))))
   }
 
   for cut in others {
