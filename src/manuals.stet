@@ -19,7 +19,7 @@ pub fn add_routes(edit router: http.Router<Text>) {
   router.stream("GET /manuals/:id/file", download)
 
   // A manual for every device has to be compared with the whole library.
-  router.with(http.Options { cpu: 1s }, changes => {
+  router.with(http.Options { cpu: 10s }, changes => {
     changes.write("POST /manuals/:id/publish", publish)
     changes.write("DELETE /manuals/:id", remove)
     changes.with(http.Options { max_body: max_file_bytes, stream_body: true }, uploads => {
