@@ -1,6 +1,8 @@
 // These tests run the real server on a simulated network, disk and clock.
 import tasks
-import server/scenarios { Reply, TestClient, anonymous, as_user }
+import server/access_test { Customer }
+import server/request_search
+import server/scenarios { Reply, TestClient, anonymous, as_user, power_loss, start }
 
 with scenarios
 
@@ -339,4 +341,75 @@ test "a manual is unreachable once others cover all of it between them" {
     expect remove(leap_day).status() == 204
     expect editor().get("/reports/unreachable").json_at("unreachable") == "[]"
   })
+}
+
+test "customers can't see the library, and writers can't do an editor's work" {
+  with_server(() => {
+    _ = published("first", "")
+    id = held("second", "")
+    for path in ["/manuals", "/manuals/{id}", "/manuals/{id}/file"] {
+      expect anonymous().get(path).status() == 401
+      expect writer().get(path).status() == 200
+    }
+
+    for (method, path) in [
+      ("GET", "/reports/gaps"),
+      ("GET", "/reports/conflicts"),
+      ("GET", "/reports/unreachable"),
+      ("POST", "/manuals/{id}/publish"),
+      ("DELETE", "/manuals/{id}"),
+    ] {
+      expect anonymous().call(method, path, "").status() == 401
+      expect writer().call(method, path, "").status() == 403
+    }
+  })
+}
+
+test "an uploaded page can't run in a customer's browser, or add headers" {
+  with_server(() => {
+    client = writer().with_header("content-type", "text/html")
+    path = "/manuals?title=a&filename=a%22%0D%0Ax-evil:+1"
+    expect client.call_with_bytes("POST", path, "<script></script>").status() == 201
+    reply = anonymous().get("/manual?model=x1&region=eu&made=2024-06-01&version=1")
+    expect reply.status() == 200 and reply.header("content-type").starts_with("text/plain")
+    expect reply.header("content-disposition").contains("x-evil")
+  })
+}
+
+fn upload_once(title: Str) -> Reply {
+  client = writer().with_header("idempotency-key", title)
+  client.post("/manuals?title={title}&filename=a.txt&models=x1", title, :text)
+}
+
+test "whatever fails, an acknowledged upload is kept, and a retry doesn't save it twice" {
+  with_server(() => {
+    replies = simulate(() => tasks.map_index(2, at => upload_once("edition{at}")))
+    retries = tasks.map_index(2, at => upload_once("edition{at}"))
+    power_loss()
+    start([])
+
+    expect retries.map(retry => retry.status()).sorted() == [201, 202]
+    expect writer().get("/manuals").int_at("manuals.size") == 2
+    for at, retry in retries {
+      id = retry.text_at("id")
+      if replies[at].end is :status(201 | 202) { expect replies[at].text_at("id") == id }
+      expect writer().get("/manuals/{id}/file").body == "edition{at}"
+      if retry.status() == 201 { expect served("x1", "eu") == "edition{at}" }
+    }
+  })
+}
+
+// Uses each route once, so that the search has working requests to vary.
+fn use_every_route(model: Str) -> Customer {
+  first = published("first", "models={model}")
+  _ = published("narrow", "models={model}&regions=eu&made_from=2024-01-01&version_before=2")
+  _ = replace_manual(first, held("second", "models={model}"))
+  _ = remove(held("third", "models={model}"))
+  _ = held("fourth", "models={model}&version_from=1")
+  _ = served(model, "eu")
+  Customer { people: [editor(), writer()] }
+}
+
+test "no sequence of requests breaks a rule, panics or gets a 500" (seed: request_search.Seed) {
+  request_search.run(with_server, seed, use_every_route)
 }

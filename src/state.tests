@@ -1,0 +1,97 @@
+import ./sketch { Sketch, best_at, point_of, points }
+
+fn document() -> Document {
+  Document {
+    title: "a",
+    filename: "a.txt",
+    media_type: "text/plain",
+    file: attachments.fake_file("a"),
+    uploaded_by: "wendy",
+    uploaded_at: Moment.epoch(),
+  }
+}
+
+type Pick = Int where 0 <= it < 6
+type Step = upload(Sketch) | publish(Pick, replaces: Pick?) | remove(Pick)
+
+// Moves the model on to `wanted`, unless that has a tie, and checks that the program agreed.
+fn follow(edit published: List<Int>, wanted: [Int], uploads: [Sketch], tie: Tie?) {
+  library = wanted.map(id => uploads[id])
+  if tie is some(found) {
+    best = best_at(library, point_of(found.device))
+    expect best.size > 1
+  } else {
+    expect points.all(point => best_at(library, point).size <= 1)
+    published = wanted
+  }
+}
+
+test "any history of changes goes as the model says" (steps: [Step; 16]) {
+  var state = State {}, uploads = List<Sketch>(), published = List<Int>()
+  for step in steps {
+    match step {
+      :upload(drawn) => {
+        id = uploads.size
+        uploads.push(drawn)
+        tie = state.add(Listing { id: "{id}", coverage: Frozen.of(drawn.coverage()) }, document())
+        follow(edit published, published + [id], uploads, tie)
+      }
+      :publish(id, replaces) => {
+        tie = state.publish("{id}", replaces.map(old_id => "{old_id}")) catch _ {
+          is_held = state.manuals.has("{id}") and not published.has(id)
+          expect not is_held or (replaces is some(old_id) and not published.has(old_id))
+          continue
+        }
+
+        follow(
+          edit published,
+          published.filter(other => replaces != other) + [Int(id)],
+          uploads,
+          tie,
+        )
+      }
+      :remove(id) => if state.manuals.has("{id}") {
+        follow(
+          edit published,
+          published.filter(other => other != id),
+          uploads,
+          state.remove("{id}"),
+        )
+      }
+    }
+
+    expect sketch.ids(state.published()) == Set.of(published.map(id => "{id}"))
+  }
+}
+
+// The routes never break the rules below, so nothing else would notice if one were weakened.
+fn is_allowed(role: Int, make_edit: fn(edit State)) -> Bool {
+  var before = State {}
+  add_held(edit before, 0)
+  var after = copy before, tx = saved_state.fake_tx("someone", Moment.epoch(), role)
+  make_edit(edit after)
+  saved_state.run_rules(before, after, edit tx)
+  tx.broken_rule is none
+}
+
+fn add_held(edit state: State, id: Int) {
+  state.manuals.insert("{id}", Manual {
+    status: :held,
+    coverage: Frozen.of(coverage.everything()),
+    document: Frozen.of(document()),
+  })
+}
+
+test "only an editor can change or remove a stored manual" {
+  role = each(0, access.editor_role)
+  is_editor = role == access.editor_role
+  expect is_allowed(role, state => state.manuals.remove("0")) == is_editor
+  expect is_allowed(role, state => {
+    _ = state.manuals.update("0", manual => { manual.status = :published })
+  }) == is_editor
+}
+
+test "the library holds at most 10,000 manuals" {
+  expect is_allowed(0, state => for id in 1..10_000 { add_held(edit state, id) })
+  expect not is_allowed(0, state => for id in 1..10_001 { add_held(edit state, id) })
+}
