@@ -19,3 +19,20 @@
 5. A reported gap contains no covered device, and no uncovered device is left out of the report.
 6. A manual is reported as unreachable exactly when no request would get it.
 7. An upload that was acknowledged stays, byte for byte, until an editor removes it.
+
+## Other rules
+- Two manuals may partly overlap if more specific manuals cover all of the overlap.
+- Two manuals with the same coverage tie, unless more specific ones cover all of it. Both are then
+  published, and unreachable.
+- A held upload covers nothing: it fills no gap, settles no overlap and conflicts with no later upload.
+- Models and regions ignore case and surrounding spaces, and are shown in lower case. They have 1 to
+  100 characters, and no commas or invisible ones.
+- A version has one to three numbers, each under 1,000,000. 2 is 2.0.0, 1.10 comes after 1.9, and a
+  suffix such as -beta is refused.
+- A condition that's misspelled, empty, repeated or impossible to meet gets 400, as does an empty file.
+- Where an example device needs a model or a region that isn't listed, it's called "other", or else
+  "other-2" and so on.
+- A manual's file and conditions never change. Removing or replacing it deletes the file for good.
+- Files are sent as downloads, and HTML and scripts are sent as plain text.
+- Customers aren't shown a manual's coverage, which may name models that haven't been announced.
+- An upload to a full library gets 409. A change that takes over 10 s to check gets 422. Neither is saved.

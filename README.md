@@ -1,3 +1,86 @@
 # The Right Product Manual
 
-An HTTP library of product manuals, written in Stet. SPEC.md says what it's for.
+An HTTP library of product manuals. Each manual covers some models, regions, production dates and
+software versions, and a customer gets the most specific one for their device. An upload that would
+leave any device with two equally good manuals is held. Editors get reports of gaps, conflicts and
+unreachable manuals.
+
+## Running it
+
+    stet build
+    export WRITER_KEY=$(openssl rand -hex 16) EDITOR_KEY=$(openssl rand -hex 16)
+    WRITER_TOKENS=wendy:$WRITER_KEY EDITOR_TOKENS=ed:$EDITOR_KEY tmp/main &
+
+Each setting is a comma-separated list of `name:token`, and only `EDITOR_TOKENS` is required. It
+listens on `HOST` and `PORT` (127.0.0.1:8080), and keeps its data in the folder `DATA` (data/).
+
+    site=http://127.0.0.1:8080
+    upload() {
+      curl "$site/manuals?title=$1&filename=$1.txt&$2" -H "Authorization: Bearer $WRITER_KEY" \
+        -H 'Content-Type: text/plain' --data-binary "The $1 manual"
+    }
+
+    upload general 'models=x1,x2'
+    upload european 'models=x1&regions=eu,uk'   # It's inside the first, so it overrides it.
+    upload updated 'models=x1&version_from=2'   # Held: an x1 in the EU on 2.0.0 would have two.
+
+    curl "$site/manual?model=X1&region=EU&made=2024-06-01&version=2.1"   # The european manual
+    curl "$site/reports/gaps?regions=eu" -H "Authorization: Bearer $EDITOR_KEY"
+    # {"gaps":[{"except_models":["x1","x2"],"regions":["eu"]}]}
+    curl "$site/reports/conflicts" -H "Authorization: Bearer $EDITOR_KEY"
+
+To release a held upload, first upload manuals for the `overlap` that the last report shows, and then
+publish it. To revise a manual, upload the new edition with the same conditions. That's held, and an
+editor publishes it with `replaces`.
+
+## Routes
+
+| Route | Who | What it does |
+|-|-|-|
+| `GET /manual?model&region&made&version` | anyone | Sends the device's manual, or 404 `no_manual` |
+| `GET /manual/about?…` | anyone | Gives that manual's title, filename, size and hash |
+| `POST /manuals?title&filename&CONDITIONS` | writer | Stores the body. 201 if it's published, or 202 with a `tie` if it's held |
+| `GET /manuals`, `/manuals/:id`, `/manuals/:id/file` | writer | Lists, shows and downloads manuals, including held ones |
+| `POST /manuals/:id/publish` | editor | Publishes a held upload. `?replaces=ID` removes another in the same step |
+| `DELETE /manuals/:id` | editor | Removes a manual |
+| `GET /reports/gaps?CONDITIONS` | editor | Describes the devices that meet the conditions and have no manual |
+| `GET /reports/conflicts` | editor | Lists held uploads, each with its rivals, where they tie, and an example |
+| `GET /reports/unreachable` | editor | Lists published manuals that no device gets, with an example of what's sent instead |
+
+An editor may do all that a writer may. Publishing and removing answer 204, or 409 with a `tie`, which
+has an example device and its two manuals. `/manuals` and `/reports/conflicts` come in pages: pass
+`limit` (up to 200), and the reply's `next` as `from`. A write can be retried safely under an
+`Idempotency-Key` header. `/healthz` says whether the server is ready.
+
+| Condition | Example |
+|-|-|
+| `models`, `except_models`, `regions`, `except_regions` | `x1,x2` |
+| `made_from`, `made_before` | `2024-06-01` |
+| `version_from`, `version_before` | `2.10.1` |
+
+A condition that's left out allows anything. A range includes its `from`, but not its `before`.
+
+The library holds 10,000 manuals of up to 256 MiB, and 100 GiB from each uploader. When it's full, a
+lookup takes about 5 ms, and a report or a change that touches every manual typically takes 0.2 s.
+Thousands of manuals with unrelated conditions can leave megabytes of gaps, so narrow that report.
+
+## What's proved, and what's tested
+
+These are proved for every library and device, taking the store's word for its tables:
+- One manual overrides another exactly when its devices are a strict subset of the other's.
+- The manual chosen for a device is published and covers it, and lies strictly inside every other
+  published manual that does. One is chosen whenever a published manual covers the device.
+- No route can leave a device with two equally good manuals.
+- An upload is held only with an example device, and publishing it really would give that device a tie.
+- The gaps contain no covered device, and contain every uncovered one that was asked about.
+- A published manual is found unreachable exactly when it's the best for no device.
+
+The proofs are about calls that finish. That they finish, and how fast, is only tested. So are:
+- reading conditions and devices from requests, and writing them in replies
+- the report of conflicts, and that publishing and removing do what's asked unless there's a real tie,
+  which are compared with a model that tries every device of a small world
+- that gaps don't overlap, and that no two could be joined (they may not be the fewest possible)
+- who may use each route, sending the chosen file, simultaneous requests, and surviving crashes
+
+Two rules are checked at every change: only an editor changes or removes a stored manual, and the
+library holds at most 10,000.
