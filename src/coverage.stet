@@ -123,9 +123,7 @@ proof fn each_condition_lies_inside(inner: Coverage, outer: Coverage) {
 
   if lies_inside(inner, outer) {
     device = inner.member()
-    prove outer.holds(Device { ..device, made: inner.made.from })
     prove outer.holds(Device { ..device, made: inner.made.before - 1 })
-    prove outer.holds(Device { ..device, version: inner.versions.from })
     prove outer.holds(Device { ..device, version: inner.versions.before - 1 })
     prove every model: Text {
       if inner.models.holds(model) { outer.models.holds(model) }

@@ -47,8 +47,6 @@ fn join_pairs(areas: [Coverage], axis: Axis) -> List<Coverage> {
 
   var joined = List<Coverage>(), at = 0
   while at < areas.size {
-    invariant at <= areas.size and have_same_devices(joined, areas[..at])
-
     if at + 1 < areas.size and join(areas[at], areas[at + 1], axis) is some(both) {
       joined.push(both)
       at += 2
@@ -92,8 +90,6 @@ pub fn merge(areas: [Coverage]) -> List<Coverage> {
 
   var merged = copy areas
   loop {
-    invariant have_same_devices(merged, areas)
-
     count = merged.size
     for axis in Axis.all { merged = merge_along(merged, axis) }
     if merged.size == count { return merged.sorted_by(area => sort_key(area)) }

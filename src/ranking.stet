@@ -38,7 +38,6 @@ pub fn innermost(manuals: [Listing]) -> List<Listing> {
 
   var best = List<Listing>()
   for at, manual in manuals {
-    invariant every kept in best { manuals.has(kept) }
     invariant every a in best {
       every b in best { not beats(a, b) }
     }

@@ -85,6 +85,7 @@ pub fn cells(library: [Listing], area: Coverage) -> List<Cell> {
 
   var done = List<Cell>(), waiting: List<Patch> = [Patch { area, candidates: library }]
   while waiting.pop() is some(patch) {
+    // Finished cells are right, no patch has lost a manual that it needs, and no device is missed.
     invariant every cell in done { cell.is_right(library) }
     invariant every next in waiting { suffice_in(next.area, next.candidates, library) }
     invariant every device: Device {
