@@ -413,3 +413,14 @@ fn use_every_route(model: Str) -> Customer {
 test "no sequence of requests breaks a rule, panics or gets a 500" (seed: request_search.Seed) {
   request_search.run(with_server, seed, use_every_route)
 }
+
+test "a copy of an unreachable manual ties for no device, so it's published and reported" {
+  with_server(() => {
+    _ = published("general", "")
+    eu = published("eu", "regions=eu")
+    _ = published("elsewhere", "except_regions=eu")
+    _ = published("copy", "")
+    expect editor().get("/reports/unreachable").int_at("unreachable.size") == 2
+    expect remove(eu).text_at("error") == "tie"
+  })
+}
