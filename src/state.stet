@@ -53,6 +53,29 @@ spec fn State.has_no_ties(self) -> Bool {
   }
 }
 
+spec fn State.status_of(self, id: Str) -> Status? { @manuals.row(id)?.status }
+
+// The manuals that customers would be sent if `added` were published and `removed` were gone.
+spec fn State.would_publish(self, listing: Listing, added: Text?, removed: Text?) -> Bool {
+  @manuals.row(listing.id) is some(manual)
+    and manual.coverage == listing.coverage
+    and (manual.status is :published or added == listing.id)
+    and removed != listing.id
+}
+
+// That change would leave the tie's device with both of its manuals, and with none that's better.
+spec fn State.would_have(self, tie: Tie, added: Text?, removed: Text?) -> Bool {
+  tie.first.id != tie.second.id and every manual in [tie.first, tie.second] {
+    @would_publish(manual, added, removed)
+      and manual.coverage.holds(tie.device)
+      and every other: Listing {
+        if @would_publish(other, added, removed) and other.coverage.holds(tie.device) {
+          not ranking.beats(other, manual)
+        }
+      }
+  }
+}
+
 pub proof fn a_new_library_has_no_ties() { claim State {}.has_no_ties() }
 
 // The manuals that customers can be sent.
@@ -106,6 +129,13 @@ pub fn State.add(edit self, upload: Listing, document: Document) -> Tie? {
     and (manual.status is :held) == (result is not none)
   claim if result is some(tie) { tie.is_real_in((old self).published() + [upload]) }
 
+  // The upload is stored as it was sent, under a new id, and every other manual stays as it was.
+  claim @manuals.row(upload.id) is some(manual) and identical(manual.document.value, document)
+  claim (old self).manuals.row(upload.id) is none
+  claim every other: Text {
+    other == upload.id or identical(@manuals.row(other), (old self).manuals.row(other))
+  }
+
   tie = ties.after_adding(@published(), upload)
   status = if tie is none { Status.published } else { Status.held }
   @manuals.insert(upload.id, Manual {
@@ -121,6 +151,26 @@ pub fn State.add(edit self, upload: Listing, document: Document) -> Tie? {
 // tie, it changes nothing and returns the tie.
 pub fn State.publish(edit self, id: Str, replaces: Text?) -> Tie? {
   claim if (old self).has_no_ties() { @has_no_ties() }
+
+  // It's refused only if it names the wrong manuals, or with a real tie, and then nothing changes.
+  claim succeeds
+    == ((old self).status_of(id) is some(:held)
+      and if replaces is some(old_id) { (old self).status_of(old_id) is some(:published) })
+  claim if succeeds and result is some(tie) { (old self).would_have(tie, id, replaces) }
+  claim if fails or result is not none { identical(self, old self) }
+
+  // Otherwise the upload is published, the manual that it replaces is gone, and that's all.
+  claim if succeeds and result is none {
+    (old self).manuals.row(id) is some(held)
+      and identical(@manuals.row(id), some(Manual { ..held, status: :published }))
+      and every other: Text {
+        if replaces == other {
+          @manuals.row(other) is none
+        } else {
+          other == id or identical(@manuals.row(other), (old self).manuals.row(other))
+        }
+      }
+  }
 
   manual = error.found(@manuals.get(id))
   if manual.status is not :held {
@@ -148,6 +198,17 @@ pub fn State.publish(edit self, id: Str, replaces: Text?) -> Tie? {
 // Removes a manual, unless it's needed to settle a tie, which it then returns.
 pub fn State.remove(edit self, id: Str) -> Tie? {
   claim if (old self).has_no_ties() { @has_no_ties() }
+
+  // It's refused only if there's no such manual, or with a real tie, and then nothing changes.
+  claim succeeds == ((old self).manuals.row(id) is not none)
+  claim if succeeds and result is some(tie) { (old self).would_have(tie, none, id) }
+  claim if fails or result is not none { identical(self, old self) }
+
+  // Otherwise that manual is gone, and every other stays as it was.
+  claim if succeeds and result is none { @manuals.row(id) is none }
+  claim every other: Text {
+    other == id or identical(@manuals.row(other), (old self).manuals.row(other))
+  }
 
   manual = error.found(@manuals.get(id))
   if manual.status is :published {

@@ -19,7 +19,9 @@ fn follow(edit published: List<Int>, wanted: [Int], uploads: [Sketch], tie: Tie?
   library = wanted.map(id => uploads[id])
   if tie is some(found) {
     best = best_at(library, point_of(found.device))
-    expect best.size > 1
+    best_ids = best.map(at => "{wanted[at.to_int() else panic("the model's ids are positions")]}")
+    expect found.first.id != found.second.id
+    expect best_ids.has(found.first.id) and best_ids.has(found.second.id)
   } else {
     expect points.all(point => best_at(library, point).size <= 1)
     published = wanted
