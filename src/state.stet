@@ -232,7 +232,16 @@ pub State is saved_state.Stored {
     }
 
     by_editor = manuals.all_old_rows(before.manuals, _ => tx.role >= access.editor_role)
-    tx.guard_rule("only an editor can change or remove a stored manual", by_editor)
+    kept_by_editor = tx.keeps_rule("only an editor can change or remove a stored manual", by_editor)
+    proved require kept_by_editor
+
+    stays_as_sent = manuals.all_changes(before.manuals, (_, old_row, new_row) => {
+      (some(was), some(now)) = (old_row, new_row) else return true
+      now.document.file == was.document.file and now.coverage == was.coverage
+    })
+
+    kept_as_sent = tx.keeps_rule("a manual's file and conditions never change", stays_as_sent)
+    proved require kept_as_sent
 
     tx.guard_rule(
       "the library stays within its quota",

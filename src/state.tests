@@ -93,6 +93,20 @@ test "only an editor can change or remove a stored manual" {
   }) == is_editor
 }
 
+test "not even an editor can change a manual's file or conditions" {
+  expect not is_allowed(access.editor_role, state => {
+    _ = state.manuals.update("0", manual => {
+      manual.document = Frozen.of(Document { ..document(), file: attachments.fake_file("b") })
+    })
+  })
+
+  expect not is_allowed(access.editor_role, state => {
+    _ = state.manuals.update("0", manual => {
+      manual.coverage = Frozen.of(Sketch { models: 1 }.coverage())
+    })
+  })
+}
+
 test "the library holds at most 10,000 manuals" {
   expect is_allowed(0, state => for id in 1..10_000 { add_held(edit state, id) })
   expect not is_allowed(0, state => for id in 1..10_001 { add_held(edit state, id) })
