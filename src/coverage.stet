@@ -46,6 +46,10 @@ pub spec fn lies_strictly_inside(inner: Coverage, outer: Coverage) -> Bool {
   lies_inside(inner, outer) and not lies_inside(outer, inner)
 }
 
+pub spec fn share_a_device(a: Coverage, b: Coverage) -> Bool {
+  any device: Device { a.holds(device) and b.holds(device) }
+}
+
 pub fn Coverage.has(self, device: Device) -> Bool {
   claim result == @holds(device)
 
@@ -70,10 +74,9 @@ pub fn Coverage.example(self) -> Device {
 }
 
 pub fn Coverage.overlaps(self, other: Coverage) -> Bool {
-  claim if not result {
-    every device: Device { not (@holds(device) and other.holds(device)) }
-  }
+  claim result == share_a_device(self, other)
 
+  proof conditions_meet_in_a_device(self, other)
   @made.overlaps(other.made)
     and @versions.overlaps(other.versions)
     and @models.overlaps(other.models)
@@ -136,5 +139,25 @@ proof fn each_condition_lies_inside(inner: Coverage, outer: Coverage) {
     } by {
       prove outer.holds(Device { ..device, region })
     }
+  }
+}
+
+// If each of the four conditions has a value in common, those values make up a device.
+proof fn conditions_meet_in_a_device(a: Coverage, b: Coverage) {
+  claim every model: Text {
+    every region: Text {
+      if a.models.holds(model)
+          and b.models.holds(model)
+          and a.regions.holds(region)
+          and b.regions.holds(region)
+          and a.made.overlaps(b.made)
+          and a.versions.overlaps(b.versions) {
+        share_a_device(a, b)
+      }
+    }
+  } by {
+    made = max(a.made.from, b.made.from)
+    device = Device { model, region, made, version: max(a.versions.from, b.versions.from) }
+    prove a.holds(device) and b.holds(device)
   }
 }

@@ -1,13 +1,19 @@
 // Cutting a set of devices in two. Any cut gives a survey the right answer, so the choice of one
 // only decides how long it takes and how many pieces it ends with.
-import ./coverage { Coverage, Device, Span }
+import ./coverage { Coverage, Device, Span, lies_inside, share_a_device }
 import ./names { Names }
 import ./ranking { Listing }
 
 type Cut = models(Names) | regions(Names) | made(Int) | version(Int)
 
 pub spec fn are_halves(a: Coverage, b: Coverage, whole: Coverage) -> Bool {
-  every device: Device { whole.holds(device) == (a.holds(device) or b.holds(device)) }
+  not share_a_device(a, b)
+    and every device: Device { whole.holds(device) == (a.holds(device) or b.holds(device)) }
+}
+
+// The manual covers some of the area's devices, but not all.
+pub spec fn crosses(manual: Listing, area: Coverage) -> Bool {
+  share_a_device(manual.coverage.value, area) and not lies_inside(area, manual.coverage.value)
 }
 
 fn split_names(whole: Names, by: Names) -> (Names, Names)? {
@@ -20,8 +26,18 @@ fn split_span(whole: Span, at: Int) -> (Span, Span)? {
   (Span { from: whole.from, before: at }, Span { from: at, before: whole.before })
 }
 
+spec fn divides(cut: Cut, area: Coverage) -> Bool {
+  match cut {
+    :models(by) => area.models.overlaps(by) and not area.models.is_inside(by)
+    :regions(by) => area.regions.overlaps(by) and not area.regions.is_inside(by)
+    :made(at) => area.made.from < at < area.made.before
+    :version(at) => area.versions.from < at < area.versions.before
+  }
+}
+
 // Returns none if the cut would leave all the devices on one side.
 fn split(area: Coverage, cut: Cut) -> (Coverage, Coverage)? {
+  claim (result is not none) == divides(cut, area)
   claim if result is some((a, b)) { are_halves(a, b, area) }
 
   match cut {
@@ -55,11 +71,18 @@ fn edges_of(manual: Coverage) -> List<Cut> {
   ]
 }
 
+proof fn an_edge_divides(manual: Listing, area: Coverage) {
+  require crosses(manual, area)
+  claim any cut in edges_of(manual.coverage.value) { divides(cut, area) }
+}
+
 // The names that about half of the manuals list. Those that one manual is the first to list stay
 // together and count as one, so that a large family of models doesn't outweigh many small ones.
 fn half_of_names(area: Names, conditions: [Names]) -> Names {
   var met = Set<Text>(), family_starts = List<Size>()
   for condition in conditions.sorted_by(each => each.listed().size) {
+    invariant every earlier in family_starts { earlier <= met.size }
+
     start = met.size
     for name in condition.listed() {
       if not met.has(name) and area.has(name) { met.add(name) }
@@ -75,6 +98,8 @@ fn half_of_names(area: Names, conditions: [Names]) -> Names {
 const sample_size = 16
 
 fn sample_of(manuals: [Listing]) -> List<read Coverage> {
+  claim result.size <= sample_size
+
   var sample = List<read Coverage>()
   count = min(manuals.size, sample_size)
   for at in 0..count {
@@ -86,6 +111,8 @@ fn sample_of(manuals: [Listing]) -> List<read Coverage> {
 
 // Guesses how much work a cut leaves. Squaring favors one that shares the manuals evenly.
 fn work_after(halves: (Coverage, Coverage), sample: [read Coverage]) -> Int {
+  require sample.size <= sample_size
+
   sample.count(manual => manual.overlaps(halves.0)).pow(2)
     + sample.count(manual => manual.overlaps(halves.1)).pow(2)
 }
@@ -93,13 +120,16 @@ fn work_after(halves: (Coverage, Coverage), sample: [read Coverage]) -> Int {
 // Cuts an area in two, given the manuals that cover some of it but not all.
 pub fn halve(area: Coverage, crossing: [Listing]) -> (Coverage, Coverage) {
   require not crossing.is_empty()
+  proved require every manual in crossing { crosses(manual, area) }
   claim are_halves(result.0, result.1, area)
+  claim never panics
 
   // A manual for all of the area's models would be on both sides of every cut between models, and
   // be surveyed again for each. So the edges of those are used first.
   general = crossing.filter(manual => area.models.is_inside(manual.coverage.models))
   guide = if general.is_empty() { crossing[crossing.size / 2] } else { general[general.size / 2] }
 
+  proof an_edge_divides(guide, area)
   sample = sample_of(crossing)
   var best = edges_of(guide.coverage.value)
       .filter_map(cut => split(area, cut))

@@ -83,15 +83,17 @@ fn share_a_name(a: NameList, b: NameList) -> Bool {
 }
 
 pub fn Names.overlaps(self, other: Names) -> Bool {
-  claim if not result {
-    every name: Text { not (@holds(name) and other.holds(name)) }
-  }
+  claim result == any name: Text { @holds(name) and other.holds(name) }
 
   match (self, other) {
     (:only(mine), :only(theirs)) => share_a_name(mine, theirs)
     (:only(mine), :except(theirs)) => not is_sublist(mine, theirs)
     (:except(mine), :only(theirs)) => not is_sublist(theirs, mine)
-    (:except(_), :except(_)) => true
+    (:except(mine), :except(theirs)) => {
+      spec outsider = name_outside(mine, theirs)
+      prove @holds(outsider) and other.holds(outsider)
+      true
+    }
   }
 }
 

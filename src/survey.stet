@@ -50,6 +50,7 @@ spec fn are_rivals_for(area: Coverage, manuals: [Listing]) -> Bool {
 // Returns the best of the candidates that cover the whole patch, and those that cover part of it.
 fn Patch.narrow(self) -> (List<Listing>, List<Listing>) {
   claim are_rivals_for(@area, result.0)
+  claim every manual in result.1 { cuts.crosses(manual, @area) }
   claim suffice_in(@area, result.1 + result.0, @candidates)
 
   var covering = List<Listing>(), crossing = List<Listing>()
@@ -58,7 +59,7 @@ fn Patch.narrow(self) -> (List<Listing>, List<Listing>) {
       @candidates.has(kept) and lies_inside(@area, kept.coverage.value)
     }
 
-    invariant every kept in crossing { @candidates.has(kept) }
+    invariant every kept in crossing { @candidates.has(kept) and cuts.crosses(kept, @area) }
     invariant every seen in @candidates[..at] {
       covering.has(seen)
         or crossing.has(seen)
@@ -82,6 +83,8 @@ pub fn cells(library: [Listing], area: Coverage) -> List<Cell> {
   claim every device: Device {
     area.holds(device) == any cell in result { cell.area.holds(device) }
   }
+
+  claim never panics
 
   var done = List<Cell>(), waiting: List<Patch> = [Patch { area, candidates: library }]
   while waiting.pop() is some(patch) {

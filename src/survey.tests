@@ -1,4 +1,5 @@
 import ./coverage { Span, all_dates }
+import ./names { Names }
 import ./sketch { Sketch, best_at, ids, listings, points }
 
 test "each device in the area is in one cell, which has the model's best manuals" (
@@ -12,6 +13,37 @@ test "each device in the area is in one cell, which has the model's best manuals
       expect answers == [best_at(sketches, point)]
     } else {
       expect answers.is_empty()
+    }
+  }
+}
+
+// More than 16 manuals with names of their own are cut by halving the names, and not along an edge.
+test "a survey is right when each model or region has its own manual" (
+  sketches: [Sketch; 20],
+  by_model: Bool,
+) {
+  var library = listings(sketches)
+  for edit manual in library {
+    own = Names.only(Frozen.of([manual.id]))
+    manual.coverage.edit_value(area => if by_model {
+      area.models = own
+    } else {
+      area.regions = own
+    })
+  }
+
+  found = cells(library, coverage.everything())
+  some_points = points.filter(point => 0 == if by_model { point.model } else { point.region })
+  for at, drawn in sketches {
+    id = "{at}"
+    manual = if by_model { Sketch { ..drawn, models: 7 } } else { Sketch { ..drawn, regions: 7 } }
+    nearby =
+      found.filter(cell => (if by_model { cell.area.models } else { cell.area.regions }).has(id))
+    for point in some_points {
+      var device = point.device()
+      if by_model { device.model = id } else { device.region = id }
+      answers = nearby.filter(cell => cell.area.has(device)).map(cell => ids(cell.best).keys())
+      expect answers == if manual.covers(point) { [[id]] } else { [[]] }
     }
   }
 }
