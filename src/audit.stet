@@ -2,7 +2,7 @@
 import ./coverage { Coverage, Device }
 import ./merging
 import ./ranking { Listing, is_best }
-import ./survey
+import ./survey { Cell }
 
 // The devices in `scope` that no manual covers.
 pub fn gaps(library: [Listing], scope: Coverage) -> List<Coverage> {
@@ -60,19 +60,97 @@ pub fn unreachable(library: [Listing]) -> List<Listing> {
   library.filter(manual => not reached.has(manual.id))
 }
 
-// The devices for which a held upload would tie with one published manual.
-pub data Conflict { rival_id: Text, overlap: List<Coverage> }
+// A device that a manual covers, and the manual that it's sent.
+pub data Trial { device: Device, served: Listing }
 
-pub fn conflicts(library: [Listing], held: Listing) -> List<Conflict> {
+pub fn try_out(library: [Listing], manual: Listing) -> Trial {
+  proved require library.has(manual)
+  claim manual.coverage.holds(result.device) and is_best(library, result.served, result.device)
+
+  device = manual.coverage.example()
+  Trial { device, served: ranking.best_for(library, device)[0] }
+}
+
+// If the held upload were published, the device would find it and the rival equally good.
+pub spec fn would_tie(library: [Listing], held: Listing, rival_id: Text, device: Device) -> Bool {
+  rival_id != held.id and is_best(library + [held], held, device) and any rival in library {
+    rival.id == rival_id and is_best(library + [held], rival, device)
+  }
+}
+
+spec fn is_tied_in(tied: Map<Text, List<Coverage>>, rival_id: Text, device: Device) -> Bool {
+  tied.get(rival_id) is some(areas) and merging.hold(areas, device)
+}
+
+spec fn has_tie(cell: Cell, held: Listing, rival_id: Text) -> Bool {
+  rival_id != held.id and cell.best.has(held) and any rival in cell.best { rival.id == rival_id }
+}
+
+// The areas in which each of the held upload's rivals would tie with it.
+fn tied_areas(library: [Listing], held: Listing) -> Map<Text, List<Coverage>> {
+  claim every _, areas in result { not areas.is_empty() }
+  claim every rival_id: Text {
+    every device: Device {
+      is_tied_in(result, rival_id, device) == would_tie(library, held, rival_id, device)
+    }
+  }
+
   var tied = Map<Text, List<Coverage>>()
-  for cell in survey.cells(library + [held], held.coverage.value) {
-    if cell.best.size < 2 { continue }
-    for rival in cell.best {
+  cells = survey.cells(library + [held], held.coverage.value)
+  for at, cell in cells {
+    invariant every _, areas in tied { not areas.is_empty() }
+    invariant every rival_id: Text {
+      every device: Device {
+        is_tied_in(tied, rival_id, device)
+          == any seen in cells[..at] { seen.area.holds(device) and has_tie(seen, held, rival_id) }
+      }
+    }
+
+    if cell.best.size < 2 or not cell.best.has(held) { continue }
+    spec before = tied
+    for done, rival in cell.best {
+      invariant every _, areas in tied { not areas.is_empty() }
+      invariant every rival_id: Text {
+        every device: Device {
+          is_tied_in(tied, rival_id, device)
+            == (is_tied_in(before, rival_id, device)
+              or (rival_id != held.id
+                and cell.area.holds(device)
+                and any seen in cell.best[..done] { seen.id == rival_id }))
+        }
+      }
+
       if rival.id != held.id { tied.get_or_insert(rival.id, []).push(cell.area) }
     }
   }
 
   tied
-    .map((rival_id, areas) => Conflict { rival_id, overlap: merging.merge(areas) })
+}
+
+// The devices for which a held upload would tie with one published manual.
+pub data Conflict { rival_id: Text, example: Device, overlap: List<Coverage> }
+
+pub fn conflicts(library: [Listing], held: Listing) -> List<Conflict> {
+  // A conflict's overlap is exactly where that rival would tie, and its example is in there.
+  claim every conflict in result {
+    merging.hold(conflict.overlap, conflict.example) and every device: Device {
+      merging.hold(conflict.overlap, device) == would_tie(library, held, conflict.rival_id, device)
+    }
+  }
+
+  // No rival is left out.
+  claim every rival_id: Text {
+    every device: Device {
+      if would_tie(library, held, rival_id, device) {
+        any conflict in result { conflict.rival_id == rival_id }
+      }
+    }
+  }
+
+  tied_areas(library, held)
+    .map((rival_id, areas) => {
+      overlap = merging.merge(areas)
+      Conflict { rival_id, example: overlap[0].example(), overlap }
+    })
     .sorted_by(conflict => conflict.rival_id[..])
 }

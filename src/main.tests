@@ -324,6 +324,32 @@ test "a held upload's conflicts shrink as they're settled" {
   })
 }
 
+test "the report of conflicts comes in pages, which have each held upload once" {
+  with_server(() => {
+    var expected = List<(Text, Text)>()
+    for model in ["x1", "x2", "x3", "x4", "x5"] {
+      rival = published(model, "models={model}")
+      expected.push((held(model, "models={model}"), rival))
+    }
+
+    _ = published("last", "models=x6")
+    var found = List<(Text, Text)>(), from = ""
+    for size in [2, 2, 1] {
+      page = editor().get("/reports/conflicts?limit=2&from={from}")
+      expect page.int_at("held.size") == size and page.body.contains(`"next"`) == (size == 2)
+      for at in 0..size {
+        found.push(
+          (page.text_at("held.{at}.manual.id"), page.text_at("held.{at}.conflicts.0.rival.id"))
+        )
+      }
+
+      if size == 2 { from = page.text_at("next") }
+    }
+
+    expect found == expected
+  })
+}
+
 test "a manual is unreachable once others cover all of it between them" {
   with_server(() => {
     _ = published("general", "models=x1")

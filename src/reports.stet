@@ -6,7 +6,6 @@ import ./access { Editor }
 import ./audit
 import ./conditions { Conditions, CoverageView, DeviceView }
 import ./manuals { Paging }
-import ./ranking
 import ./state { database, State }
 
 pub fn add_routes(edit router: http.Router<Text>) {
@@ -44,7 +43,7 @@ fn conflicts(_: Editor, request: Request, paging: Paging) -> HeldPage {
       if manual.status is not :held { return none }
       found = audit.conflicts(library, manual.listing(id)).map(conflict => ConflictView {
         rival: mention(state, conflict.rival_id),
-        example: DeviceView.of(conflict.overlap[0].example()),
+        example: DeviceView.of(conflict.example),
         overlap: conflict.overlap.map(area => CoverageView.of(area)),
       })
 
@@ -68,12 +67,12 @@ fn unreachable(_: Editor, request: Request) -> Unreachable {
   database.read(request, state => {
     library = state.published()
     hidden = audit.unreachable(library).map(manual => {
-      example = manual.coverage.example()
+      trial = audit.try_out(library, manual)
       Hidden {
         manual: mention(state, manual.id),
         coverage: CoverageView.of(manual.coverage.value),
-        example: DeviceView.of(example),
-        served_instead: mention(state, ranking.best_for(library, example)[0].id),
+        example: DeviceView.of(trial.device),
+        served_instead: mention(state, trial.served.id),
       }
     })
 
