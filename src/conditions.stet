@@ -42,8 +42,23 @@ pub CommaList is FromText {
   misfit = "must be names of 1 to 100 visible characters, separated by commas"
 
   fn read(text: Str) -> CommaList? {
+    // It has the name that each part spells, and no other. One bad part spoils it.
+    claim (result is not none) == text.split(',').list().all(part => Name.read(part) is not none)
+    claim if result is some(found) {
+      every key: Text {
+        found.list.has(key) == text.split(',').list().any(part => Name.read(part) == Name { key })
+      }
+    }
+
     var keys = List<Text>()
-    for part in text.split(',') { keys.push((try Name.read(part)).key) }
+    parts = text.split(',').list()
+    for at, part in parts {
+      invariant keys.size == at
+        and every i in 0..at { Name.read(parts[i]) == Name { key: keys[i] } }
+
+      keys.push((try Name.read(part)).key)
+    }
+
     CommaList { list: names.list_of(keys) }
   }
 }
@@ -63,6 +78,20 @@ pub data Conditions {
 
 pub Conditions is http.Query { null_is_none = false }
 
+spec fn lists(list: CommaList, name: Name) -> Bool { list.list.has(name.key) }
+
+// What conditions mean to whoever writes them. Those that are left out allow anything.
+pub spec fn Conditions.allow(self, device: DeviceView) -> Bool {
+  (if @models is some(list) { lists(list, device.model) })
+    and (if @except_models is some(list) { not lists(list, device.model) })
+    and (if @regions is some(list) { lists(list, device.region) })
+    and (if @except_regions is some(list) { not lists(list, device.region) })
+    and (if @made_from is some(day) { time.epoch_day(day) <= time.epoch_day(device.made) })
+    and (if @made_before is some(day) { time.epoch_day(device.made) < time.epoch_day(day) })
+    and (if @version_from is some(from) { from.number <= device.version.number })
+    and (if @version_before is some(before) { device.version.number < before.number })
+}
+
 const condition_names: List<Text> = [
   "models", "except_models", "regions", "except_regions",
   "made_from", "made_before", "version_from", "version_before",
@@ -80,6 +109,12 @@ pub fn refuse_unknown(request: http.Request, others: [Str] = []) {
 }
 
 fn names_allowed(only: CommaList?, except: CommaList?) -> Names? {
+  claim every key: Text {
+    (result is some(allowed) and allowed.holds(key))
+      == ((if only is some(list) { list.list.has(key) })
+        and if except is some(list) { not list.list.has(key) })
+  }
+
   var allowed = names.all()
   if only is some(listed) { allowed = :only(Frozen.of(listed.list)) }
   if except is some(listed) {
@@ -94,8 +129,10 @@ fn span_allowed(from: Int?, before: Int?, all: Span) -> Span? {
   if start < end { Span { from: start, before: end } } else { none }
 }
 
-// Fails if no device could meet the conditions.
 pub fn Conditions.coverage(self) -> Coverage {
+  // The coverage has just the devices that the conditions allow. It fails only if there are none.
+  claim every asked: DeviceView { @allow(asked) == (succeeds and result.holds(asked.device())) }
+
   models = names_allowed(@models, @except_models)
   regions = names_allowed(@regions, @except_regions)
   made = span_allowed(@made_from?.day_number(), @made_before?.day_number(), all_dates)
@@ -120,7 +157,35 @@ pub data CoverageView is Json {
   version_before: Version? = none,
 }
 
+// The conditions of a request that gives each of the view's fields under the same name.
+pub spec fn CoverageView.sent_back(self) -> Conditions {
+  Conditions {
+    models: @models.map(list => CommaList { list }),
+    except_models: @except_models.map(list => CommaList { list }),
+    regions: @regions.map(list => CommaList { list }),
+    except_regions: @except_regions.map(list => CommaList { list }),
+    made_from: @made_from,
+    made_before: @made_before,
+    version_from: @version_from,
+    version_before: @version_before,
+  }
+}
+
 pub fn CoverageView.of(area: Coverage) -> CoverageView {
+  claim every asked: DeviceView {
+    result.sent_back().allow(asked) == area.holds(asked.device())
+  }
+
+  // An empty list would be refused if it were sent back.
+  claim every field in [
+    result.models,
+    result.except_models,
+    result.regions,
+    result.except_regions,
+  ] {
+    if field is some(list) { not list.is_empty() }
+  }
+
   var view = CoverageView {}
   match area.models {
     :only(list) => view.models = list
@@ -148,6 +213,9 @@ pub data DeviceView { model: Name, region: Name, made: time.Date, version: Versi
 pub DeviceView is Json, http.Query
 
 pub fn DeviceView.of(device: Device) -> DeviceView {
+  // A customer who describes an example as it's shown asks about that very device.
+  claim result.device() == device
+
   DeviceView {
     model: Name { key: device.model },
     region: Name { key: device.region },
@@ -163,4 +231,13 @@ pub fn DeviceView.device(self) -> Device {
     made: @made.day_number(),
     version: @version.number,
   }
+}
+
+// A coverage that's shown, and then sent back as conditions, is accepted and has the same devices.
+pub proof fn a_shown_coverage_reads_back(area: Coverage, device: Device) {
+  claim CoverageView.of(area).sent_back().coverage().holds(device) == area.holds(device)
+
+  sent = CoverageView.of(area).sent_back()
+  prove sent.allow(DeviceView.of(area.member()))
+  prove sent.allow(DeviceView.of(device)) == area.holds(device)
 }

@@ -11,3 +11,9 @@ test "the span of all dates is exactly the calendar" {
   expect time.Date.of(0, 1, 1)?.day_number() == all_dates.from
   expect time.Date.of(9999, 12, 31)?.day_number() == all_dates.before - 1
 }
+
+test "a list of names reads back as itself" (texts: List<Text>) {
+  keys = texts.filter_map(text => Name.read(text)).map(name => name.key)
+  list = CommaList { list: names.list_of(keys + ["x1"]) }
+  expect CommaList.read("{list}") == list
+}

@@ -33,6 +33,10 @@ pub Version is FromText {
   }
 }
 
+pub proof fn a_version_reads_back(version: Version) {
+  claim Version.read(version.text()) == version
+}
+
 test "a version reads back" (version: Version) { expect Version.read("{version}") == version }
 
 test "versions are compared part by part, as numbers" {
