@@ -5,7 +5,10 @@ import server/verbs { Verbs }
 import ./access { Editor }
 import ./audit
 import ./conditions { Conditions, CoverageView, DeviceView }
+import ./coverage { Coverage, Device }
 import ./manuals { Paging }
+import ./merging
+import ./ranking { Listing }
 import ./state { database, State }
 
 pub fn add_routes(edit router: http.Router<Text>) {
@@ -14,14 +17,35 @@ pub fn add_routes(edit router: http.Router<Text>) {
   router.read("GET /reports/unreachable", unreachable)
 }
 
+// One of the views, if it were sent back as conditions, would allow the device.
+spec fn describe(views: [CoverageView], asked: DeviceView) -> Bool {
+  any view in views { view.sent_back().allow(asked) }
+}
+
+fn views_of(areas: [Coverage]) -> List<CoverageView> {
+  claim every asked: DeviceView {
+    describe(result, asked) == merging.hold(areas, asked.device())
+  }
+
+  areas.map(area => CoverageView.of(area))
+}
+
 data Gaps is Json { gaps: List<CoverageView> }
+
+fn Gaps.of(state: State, scope: Coverage) -> Gaps {
+  // A device in the scope is in a gap exactly when no published manual covers it.
+  claim every asked: DeviceView {
+    describe(result.gaps, asked)
+      == (scope.holds(asked.device()) and not state.covers(asked.device()))
+  }
+
+  Gaps { gaps: views_of(audit.gaps(state.published(), scope)) }
+}
 
 fn gaps(_: Editor, request: Request, given: Conditions) -> Gaps {
   conditions.refuse_unknown(request)
   scope = given.coverage()
-  database.read(request, state => {
-    Gaps { gaps: audit.gaps(state.published(), scope).map(gap => CoverageView.of(gap)) }
-  })
+  database.read(request, state => Gaps.of(state, scope))
 }
 
 data Mention is Json { id: Text, title: Text }
@@ -35,19 +59,40 @@ data ConflictView is Json { rival: Mention, example: DeviceView, overlap: List<C
 data Held is Json { manual: Mention, conflicts: List<ConflictView> }
 data HeldPage is Json { held: List<Held>, next: Text? }
 
+fn Held.of(state: State, library: [Listing], upload: Listing) -> Held {
+  // Each rival is shown with just the devices where it would tie, and with one of them.
+  claim every shown in result.conflicts {
+    describe(shown.overlap, shown.example) and every asked: DeviceView {
+      describe(shown.overlap, asked)
+        == audit.would_tie(library, upload, shown.rival.id, asked.device())
+    }
+  }
+
+  // No rival is left out.
+  claim every rival_id: Text {
+    every device: Device {
+      if audit.would_tie(library, upload, rival_id, device) {
+        any shown in result.conflicts { shown.rival.id == rival_id }
+      }
+    }
+  }
+
+  found = audit.conflicts(library, upload).map(conflict => ConflictView {
+    rival: mention(state, conflict.rival_id),
+    example: DeviceView.of(conflict.example),
+    overlap: views_of(conflict.overlap),
+  })
+
+  Held { manual: mention(state, upload.id), conflicts: found }
+}
+
 // Published manuals never tie with each other, so every conflict belongs to a held upload.
 fn conflicts(_: Editor, request: Request, paging: Paging) -> HeldPage {
   database.read(request, state => {
     library = state.published()
     page = state.manuals.all().page(paging.from, paging.limit, (id, manual) => {
       if manual.status is not :held { return none }
-      found = audit.conflicts(library, manual.listing(id)).map(conflict => ConflictView {
-        rival: mention(state, conflict.rival_id),
-        example: DeviceView.of(conflict.example),
-        overlap: conflict.overlap.map(area => CoverageView.of(area)),
-      })
-
-      Held { manual: mention(state, id), conflicts: found }
+      Held.of(state, library, manual.listing(id))
     })
 
     HeldPage { held: page.items, next: page.next }
@@ -63,19 +108,43 @@ data Hidden is Json {
 
 data Unreachable is Json { unreachable: List<Hidden> }
 
-fn unreachable(_: Editor, request: Request) -> Unreachable {
-  database.read(request, state => {
-    library = state.published()
-    hidden = audit.unreachable(library).map(manual => {
-      trial = audit.try_out(library, manual)
-      Hidden {
-        manual: mention(state, manual.id),
-        coverage: CoverageView.of(manual.coverage.value),
-        example: DeviceView.of(trial.device),
-        served_instead: mention(state, trial.served.id),
-      }
-    })
+fn Unreachable.of(state: State) -> Unreachable {
+  // It lists the published manuals that are best for no device, and no others.
+  claim every id: Text {
+    (any hidden in result.unreachable { hidden.manual.id == id })
+      == (state.status_of(id) is some(:published)
+        and not any device: Device { state.serves(id, device) })
+  }
 
-    Unreachable { unreachable: hidden }
+  // Each example is a device that the manual covers, and whose customer is sent the other one.
+  claim every hidden in result.unreachable {
+    hidden.coverage.sent_back().allow(hidden.example)
+      and state.serves(hidden.served_instead.id, hidden.example.device())
+  }
+
+  library = state.published()
+  prove every id: Text {
+    audit.is_reached(library, id) == any device: Device { state.serves(id, device) }
+  } by {
+    prove every device: Device {
+      state.serves(id, device)
+        == any manual in library { manual.id == id and ranking.is_best(library, manual, device) }
+    }
+  }
+
+  hidden = audit.unreachable(library).map(manual => {
+    trial = audit.try_out(library, manual)
+    Hidden {
+      manual: mention(state, manual.id),
+      coverage: CoverageView.of(manual.coverage.value),
+      example: DeviceView.of(trial.device),
+      served_instead: mention(state, trial.served.id),
+    }
   })
+
+  Unreachable { unreachable: hidden }
+}
+
+fn unreachable(_: Editor, request: Request) -> Unreachable {
+  database.read(request, state => Unreachable.of(state))
 }

@@ -53,7 +53,16 @@ spec fn State.has_no_ties(self) -> Bool {
   }
 }
 
-spec fn State.status_of(self, id: Str) -> Status? { @manuals.row(id)?.status }
+pub spec fn State.covers(self, device: Device) -> Bool {
+  any manual: Listing { @is_published(manual) and manual.coverage.holds(device) }
+}
+
+// The manual with this id is best for the device.
+pub spec fn State.serves(self, id: Text, device: Device) -> Bool {
+  @manuals.row(id) is some(manual) and @is_best(Listing { id, coverage: manual.coverage }, device)
+}
+
+pub spec fn State.status_of(self, id: Str) -> Status? { @manuals.row(id)?.status }
 
 // The manuals that customers would be sent if `added` were published and `removed` were gone.
 spec fn State.would_publish(self, listing: Listing, added: Text?, removed: Text?) -> Bool {
