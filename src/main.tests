@@ -1,8 +1,10 @@
 // These tests run the real server on a simulated network, disk and clock.
+import json
 import tasks
 import server/access_test { Customer }
 import server/request_search
 import server/scenarios { Reply, TestClient, anonymous, as_user, power_loss, start }
+import ./sketch { Sketch, points }
 
 with scenarios
 
@@ -448,5 +450,71 @@ test "a copy of an unreachable manual ties for no device, so it's published and 
     _ = published("copy", "")
     expect editor().get("/reports/unreachable").int_at("unreachable.size") == 2
     expect remove(eu).text_at("error") == "tie"
+  })
+}
+
+// Writes conditions or a device from a reply as a query, with each field under its own name.
+fn query_of(shown: json.Node) -> Text {
+  var params = List<Text>()
+  for field in shown.entries() {
+    value = field.value
+    texts = if value.as_text() is some(text) {
+      [Text(text)]
+    } else {
+      value.list(item => item.text())
+    }
+
+    params.push("{field.name}={texts.map(text => text.percent_encode()).join(",")}")
+  }
+
+  params.join("&")
+}
+
+fn query_at(reply: Reply, path: Str) -> Text { query_of(json.parse(reply.json_at(path)).root()) }
+
+// The title of the manual that a customer is told of, if there is one.
+fn title_for(device: Str) -> Text? {
+  reply = anonymous().get("/manual/about?{device}")
+  if reply.status() == 404 { none } else { reply.text_at("title") }
+}
+
+test "conditions are shown as they were sent, and cover the devices that meet them" (
+  drawn: Sketch,
+) {
+  with_server(() => {
+    expect query_at(upload("a", drawn.query()), "coverage") == drawn.query()
+    for point in points {
+      expect (title_for(point.query()) == "a") == drawn.covers(point)
+    }
+  })
+}
+
+test "awkward names and extreme dates and versions mean the same when they're sent back" {
+  conditions = each(
+    "models=A%2BB%26c%3Dd%25%23,CAF%C3%89+%22%5C,%C4%B0%E1%BA%9E%CE%A3&regions=%F0%9F%87%AA",
+    "except_models=other,OTHER-2&except_regions=other",
+    "made_before=0000-01-02&version_before=0.0.1",
+    "made_from=9999-12-31&version_from=999999.999999.999999",
+    "made_from=1969-12-31&made_before=2000-02-29&version_from=1.999999&version_before=2",
+  )
+
+  with_server(() => {
+    coverage = query_at(upload("first", conditions), "coverage")
+    second = upload("second", coverage)
+    expect second.status() == 202 and query_at(second, "coverage") == coverage
+    expect title_for(query_at(second, "tie.device")) == "first"
+
+    conflict = editor().get("/reports/conflicts")
+    expect conflict.int_at("held.0.conflicts.0.overlap.size") == 1
+    expect query_at(conflict, "held.0.conflicts.0.overlap.0") == coverage
+    expect title_for(query_at(conflict, "held.0.conflicts.0.example")) == "first"
+
+    // Each gap can be asked about and then filled, without taking a device from the first manual.
+    for gap in json.parse(gaps("")).root().items() {
+      expect gaps(query_of(gap)) == "[{gap.json()}]"
+      _ = published("filler", query_of(gap))
+    }
+
+    expect gaps("") == "[]" and title_for(query_at(second, "tie.device")) == "first"
   })
 }

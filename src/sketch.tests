@@ -108,3 +108,37 @@ pub fn listings(library: [Sketch]) -> List<Listing> {
 }
 
 pub fn ids(manuals: [Listing]) -> Set<Text> { Set.of(manuals.map(manual => manual.id)) }
+
+// These write the model's values as README.md says to, without the program's help.
+
+const slot_days: List<Text> = ["1970-01-10", "1970-01-11", "1970-01-12"]
+const slot_versions: List<Text> = ["0.0.9", "0.0.10", "0.0.11"]
+
+fn names_param(name: Str, mask: SlotMask) -> List<Text> {
+  match mask {
+    7 => []
+    1 => ["{name}=a"]
+    2 => ["{name}=b"]
+    3 => ["{name}=a,b"]
+    4 => ["except_{name}=a,b"]
+    5 => ["except_{name}=b"]
+    else => ["except_{name}=a"]
+  }
+}
+
+fn Run.params(self, name: Str, values: [Text]) -> List<Text> {
+  var params = List<Text>()
+  if @first > 0 { params.push("{name}_from={values[@first]}") }
+  if @last < 2 { params.push("{name}_before={values[@last + 1]}") }
+  params
+}
+
+pub fn Sketch.query(self) -> Text {
+  names = names_param("models", @models) + names_param("regions", @regions)
+  (names + @made.params("made", slot_days) + @versions.params("version", slot_versions)).join("&")
+}
+
+pub fn Point.query(self) -> Text {
+  names = "model={slot_names[@model]}&region={slot_names[@region]}"
+  "{names}&made={slot_days[@made]}&version={slot_versions[@version]}"
+}
