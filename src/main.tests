@@ -4,7 +4,12 @@ import tasks
 import server/access_test { Customer }
 import server/request_search
 import server/scenarios { Reply, TestClient, anonymous, as_user, power_loss, start }
-import ./sketch { Sketch, points }
+import ./clients {
+  editor, gaps, publish, query_at, query_of, remove, replace_manual, signed_in, title_for, upload,
+  writer,
+}
+import ./model { Model }
+import ./sketch { Sketch, Step, points }
 
 with scenarios
 
@@ -14,13 +19,6 @@ fn with_server(scene: fn()) {
   ]
   scenarios.run(main, settings: tokens, scene)
 }
-
-fn signed_in(name: Str) -> TestClient {
-  as_user(name).with_header("authorization", "Bearer [REDACTED]{name}")
-}
-
-fn writer() -> TestClient { signed_in("wendy") }
-fn editor() -> TestClient { signed_in("ed") }
 
 test "writers and editors can upload, and nobody else can" {
   with_server(() => {
@@ -38,11 +36,6 @@ test "an upload needs a title, a filename and some contents" {
     expect writer().post("/manuals?title=a", "a", :text).text_at("field") == "filename"
     expect writer().post("/manuals?title=a&filename=a", "", :text).text_at("error") == "empty_file"
   })
-}
-
-// Uploads a manual whose contents are its title.
-fn upload(title: Str, conditions: Str) -> Reply {
-  writer().post("/manuals?title={title}&filename={title}.txt&{conditions}", title, :text)
 }
 
 test "a manual keeps its conditions, in one spelling" {
@@ -202,13 +195,6 @@ test "a customer can ask about a manual, and has to describe the whole device" {
   })
 }
 
-fn publish(id: Str) -> Reply { editor().post("/manuals/{id}/publish", "") }
-fn remove(id: Str) -> Reply { editor().delete("/manuals/{id}") }
-
-fn replace_manual(old_id: Str, new_id: Str) -> Reply {
-  editor().post("/manuals/{new_id}/publish?replaces={old_id}", "")
-}
-
 test "a held upload can be published once its overlap is settled" {
   with_server(() => {
     _ = published("x1", "models=x1")
@@ -284,8 +270,6 @@ test "a customer who asks during a replacement gets one edition or the other" {
     }))
   })
 }
-
-fn gaps(scope: Str) -> Text { editor().get("/reports/gaps?{scope}").json_at("gaps") }
 
 test "gaps are reported as conditions, within the scope that's asked for" {
   with_server(() => {
@@ -453,31 +437,6 @@ test "a copy of an unreachable manual ties for no device, so it's published and 
   })
 }
 
-// Writes conditions or a device from a reply as a query, with each field under its own name.
-fn query_of(shown: json.Node) -> Text {
-  var params = List<Text>()
-  for field in shown.entries() {
-    value = field.value
-    texts = if value.as_text() is some(text) {
-      [Text(text)]
-    } else {
-      value.list(item => item.text())
-    }
-
-    params.push("{field.name}={texts.map(text => text.percent_encode()).join(",")}")
-  }
-
-  params.join("&")
-}
-
-fn query_at(reply: Reply, path: Str) -> Text { query_of(json.parse(reply.json_at(path)).root()) }
-
-// The title of the manual that a customer is told of, if there is one.
-fn title_for(device: Str) -> Text? {
-  reply = anonymous().get("/manual/about?{device}")
-  if reply.status() == 404 { none } else { reply.text_at("title") }
-}
-
 test "conditions are shown as they were sent, and cover the devices that meet them" (
   drawn: Sketch,
 ) {
@@ -516,5 +475,28 @@ test "awkward names and extreme dates and versions mean the same when they're se
     }
 
     expect gaps("") == "[]" and title_for(query_at(second, "tie.device")) == "first"
+  })
+}
+
+test "after any history and a power loss, every reply is the model's" (
+  first: [Sketch; 6],
+  steps: [Step; 8],
+  is_simple: Bool,
+) {
+  with_server(() => {
+    var model = Model {}
+    for drawn in first {
+      // Manuals seldom hide one another unless they differ in just one or two ways.
+      model.take_step(:upload(if is_simple { Sketch { models: drawn.models } } else { drawn }))
+    }
+
+    for step in steps { model.take_step(step) }
+    power_loss()
+    start([])
+
+    model.check_manuals()
+    model.check_lookups_and_gaps()
+    model.check_conflicts()
+    model.check_unreachable()
   })
 }

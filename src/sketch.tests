@@ -60,7 +60,11 @@ pub fn best_at(library: [Sketch], point: Point) -> Set<Text> {
   best
 }
 
-// The rest converts between the model's values and the program's.
+// A change to the library. Uploads are numbered in the order that they arrive.
+pub type Pick = Int where 0 <= it < 6
+pub type Step = upload(Sketch) | publish(Pick, replaces: Pick?) | remove(Pick)
+
+// These convert between the model's values and the program's.
 
 fn names_in(mask: SlotMask) -> Names {
   has_others = has_slot(mask, 2)
@@ -141,4 +145,28 @@ pub fn Sketch.query(self) -> Text {
 pub fn Point.query(self) -> Text {
   names = "model={slot_names[@model]}&region={slot_names[@region]}"
   "{names}&made={slot_days[@made]}&version={slot_versions[@version]}"
+}
+
+const sketches: List<Sketch> = List.filled_by(7 * 7 * 6 * 6, n => Sketch {
+  models: n % 7 + 1,
+  regions: n / 7 % 7 + 1,
+  made: Run.all[n / 49 % 6],
+  versions: Run.all[n / 294],
+})
+
+const sketch_by_query: Map<Text, Sketch> = Map.of(sketches, each => (each.query(), each))
+
+pub fn Sketch.read(query: Str) -> Sketch {
+  sketch_by_query.get(query) else panic("those conditions aren't in the small world")
+}
+
+// The point that stands for a device, whose version is written with all three parts.
+pub fn Point.read(model: Str, region: Str, made: Str, version: Str) -> Point {
+  patch = version.strip_prefix("0.0.")?.to_int() else Int.max_value()
+  Point {
+    model: slot_names.find(model) else 2,
+    region: slot_names.find(region) else 2,
+    made: if made < slot_days[1] { 0 } else if made == slot_days[1] { 1 } else { 2 },
+    version: (patch - 10).sign() + 1,
+  }
 }

@@ -1,4 +1,4 @@
-import ./sketch { Sketch, best_at, point_of, points }
+import ./sketch { Sketch, Step, best_at, point_of, points }
 
 fn document() -> Document {
   Document {
@@ -10,9 +10,6 @@ fn document() -> Document {
     uploaded_at: Moment.epoch(),
   }
 }
-
-type Pick = Int where 0 <= it < 6
-type Step = upload(Sketch) | publish(Pick, replaces: Pick?) | remove(Pick)
 
 // Moves the model on to `wanted`, unless that has a tie, and checks that the program agreed.
 fn follow(edit published: List<Int>, wanted: [Int], uploads: [Sketch], tie: Tie?) {

@@ -1,0 +1,53 @@
+// Requests that the tests of the whole server share.
+import json
+import server/scenarios { Reply, TestClient, anonymous, as_user }
+
+pub fn signed_in(name: Str) -> TestClient {
+  as_user(name).with_header("authorization", "Bearer [REDACTED]{name}")
+}
+
+pub fn writer() -> TestClient { signed_in("wendy") }
+
+pub fn editor() -> TestClient { signed_in("ed") }
+
+// Uploads a manual whose contents are its title.
+pub fn upload(title: Str, conditions: Str) -> Reply {
+  writer().post("/manuals?title={title}&filename={title}.txt&{conditions}", title, :text)
+}
+
+pub fn publish(id: Str) -> Reply { editor().post("/manuals/{id}/publish", "") }
+
+pub fn remove(id: Str) -> Reply { editor().delete("/manuals/{id}") }
+
+pub fn replace_manual(old_id: Str, new_id: Str) -> Reply {
+  editor().post("/manuals/{new_id}/publish?replaces={old_id}", "")
+}
+
+pub fn gaps(scope: Str) -> Text { editor().get("/reports/gaps?{scope}").json_at("gaps") }
+
+// Writes conditions or a device from a reply as a query, with each field under its own name.
+pub fn query_of(shown: json.Node) -> Text {
+  var params = List<Text>()
+  for field in shown.entries() {
+    value = field.value
+    texts = if value.as_text() is some(text) {
+      [Text(text)]
+    } else {
+      value.list(item => item.text())
+    }
+
+    params.push("{field.name}={texts.map(text => text.percent_encode()).join(",")}")
+  }
+
+  params.join("&")
+}
+
+pub fn query_at(reply: Reply, path: Str) -> Text {
+  query_of(json.parse(reply.json_at(path)).root())
+}
+
+// The title of the manual that a customer is told of, if there is one.
+pub fn title_for(device: Str) -> Text? {
+  reply = anonymous().get("/manual/about?{device}")
+  if reply.status() == 404 { none } else { reply.text_at("title") }
+}

@@ -1,0 +1,157 @@
+// Follows the running server with the small world of sketch.tests, and checks each of its replies.
+import json
+import server/scenarios { Reply }
+import ./clients {
+  editor, gaps, publish, query_at, query_of, remove, replace_manual, title_for, upload, writer,
+}
+import ./sketch { Point, Sketch, Step, best_at, points }
+
+// An upload's title and contents are its number.
+pub data Model {
+  uploads: List<Sketch> = [],
+  ids: List<Text> = [],
+  published: List<Int> = [],
+  held: List<Int> = [],
+}
+
+fn Model.id(self, number: Int) -> Text { @ids.get(number) else "missing" }
+
+// The ids of the best manuals at a point, if those with these numbers were published.
+fn Model.best(self, numbers: [Int], point: Point) -> List<Text> {
+  best = best_at(numbers.map(number => @uploads[number]), point)
+  best.map(at => @ids[numbers[at.to_int() else panic("best_at gives positions")]]).sorted()
+}
+
+fn point_in(device: json.Node) -> Point {
+  Point.read(
+    device.at("model").text(),
+    device.at("region").text(),
+    device.at("made").text(),
+    device.at("version").text(),
+  )
+}
+
+// Publishes `wanted` unless that has a tie, and checks that the reply names one if so.
+fn Model.try_to_publish(edit self, wanted: [Int], reply: Reply) -> Bool {
+  if points.all(point => @best(wanted, point).size <= 1) {
+    @published = wanted
+    return true
+  }
+
+  best = @best(wanted, point_in(json.parse(reply.json_at("tie.device")).root()))
+  (first, second) = (reply.text_at("tie.manuals.0"), reply.text_at("tie.manuals.1"))
+  expect first != second and best.has(first) and best.has(second)
+  false
+}
+
+pub fn Model.take_step(edit self, step: Step) {
+  match step {
+    :upload(drawn) => {
+      number = @uploads.size
+      reply = upload("{number}", drawn.query())
+      @uploads.push(drawn)
+      @ids.push(reply.text_at("id"))
+      is_published = @try_to_publish(@published + [number], reply)
+      expect reply.status() == if is_published { 201 } else { 202 }
+      if not is_published { @held.push(number) }
+    }
+    :publish(number, replaces) => {
+      reply = if replaces is some(other) {
+        replace_manual(@id(other), @id(number))
+      } else {
+        publish(@id(number))
+      }
+
+      if not @held.has(number) {
+        expect reply.text_at("error")
+          == if @published.has(number) { "not_held" } else { "not_found" }
+      } else if replaces is some(other) and not @published.has(other) {
+        expect reply.text_at("error")
+          == if @held.has(other) { "not_published" } else { "not_found" }
+      } else {
+        is_done =
+          @try_to_publish(@published.filter(each => replaces != each) + [Int(number)], reply)
+        expect reply.status() == if is_done { 204 } else { 409 }
+        if is_done { @held.retain(each => each != number) }
+      }
+    }
+    :remove(number) => {
+      reply = remove(@id(number))
+      if not (@published + @held).has(number) {
+        expect reply.status() == 404
+      } else {
+        is_done = @try_to_publish(@published.filter(each => each != number), reply)
+        expect reply.status() == if is_done { 204 } else { 409 }
+        @held.retain(each => each != number)
+      }
+    }
+  }
+}
+
+pub fn Model.check_manuals(self) {
+  for number, id in @ids {
+    shown = writer().get("/manuals/{id}")
+    if not (@published + @held).has(number) {
+      expect shown.status() == 404
+      continue
+    }
+
+    expect shown.text_at("status") == if @held.has(number) { "held" } else { "published" }
+    expect query_at(shown, "coverage") == @uploads[number].query()
+    expect writer().get("/manuals/{id}/file").body == "{number}"
+  }
+}
+
+// The id of the manual that a customer is told of, in a list that's empty if there's none.
+fn Model.found_for(self, device: Str) -> List<Text> {
+  [@ids[title_for(device)?.to_int() else return []]]
+}
+
+fn sketches_in(list: json.Node) -> List<Sketch> { list.list(area => Sketch.read(query_of(area))) }
+
+pub fn Model.check_lookups_and_gaps(self) {
+  reported = sketches_in(json.parse(gaps("")).root())
+  for point in points {
+    best = @best(@published, point)
+    expect @found_for(point.query()) == best
+    expect reported.count(gap => gap.covers(point)) == if best.is_empty() { 1 } else { 0 }
+  }
+}
+
+pub fn Model.check_conflicts(self) {
+  report = json.parse(editor().get("/reports/conflicts").body)
+  expect report.at("held").list(each => each.at("manual").at("id").text())
+    == @held.map(number => @ids[number])
+  for at, number in @held {
+    var overlaps = List<(Text, List<Sketch>)>()
+    for conflict in report.at("held").item(at).at("conflicts").items() {
+      (rival, overlap) = (conflict.at("rival").at("id").text(), sketches_in(conflict.at("overlap")))
+      example = point_in(conflict.at("example"))
+      expect overlap.any(area => area.covers(example))
+      expect @found_for(query_of(conflict.at("example"))) == [rival]
+      overlaps.push((rival, overlap))
+    }
+
+    for point in points {
+      best = @best(@published + [number], point)
+      rivals =
+        overlaps.filter(((_, areas)) => areas.any(area => area.covers(point))).map(((id, _)) => id)
+      expect rivals == best.filter(id => best.size > 1 and id != @ids[number])
+    }
+  }
+}
+
+pub fn Model.check_unreachable(self) {
+  reached = points.flat_map(point => @best(@published, point))
+  expected = @published.sorted().filter(number => not reached.has(@ids[number]))
+  report = json.parse(editor().get("/reports/unreachable").body)
+  expect report.at("unreachable").items().count() == expected.size
+  for at, number in expected {
+    hidden = report.at("unreachable").item(at)
+    expect hidden.at("manual").at("id").text() == @ids[number]
+    expect query_of(hidden.at("coverage")) == @uploads[number].query()
+    expect @uploads[number].covers(point_in(hidden.at("example")))
+    expect @found_for(query_of(hidden.at("example")))
+      == [hidden.at("served_instead").at("id").text()]
+  }
+}
