@@ -5,17 +5,25 @@ import server/http { Anyone, Request }
 import server/verbs { Verbs }
 import ./conditions { DeviceView }
 import ./manuals
-import ./state { database, Document }
+import ./state { database, Document, State }
 
 pub fn add_routes(edit router: http.Router<Text>) {
   router.stream("GET /manual", download)
   router.read("GET /manual/about", describe)
 }
 
-fn document_for(request: Request, asked: DeviceView) -> Document {
-  manual = database.read(request, state => state.manual_for(asked.device()))
+// All that a customer's request learns from the library. privacy.stet proves what that leaves out.
+pub fn document_in(state: State, asked: DeviceView) -> Document {
+  claim succeeds == state.covers(asked.device())
+  claim if succeeds { state.sends(result, asked.device()) }
+
+  manual = state.manual_for(asked.device())
     else fail error.new(404, "No manual covers this device.", code: "no_manual")
   manual.document.value
+}
+
+fn document_for(request: Request, asked: DeviceView) -> Document {
+  database.read(request, state => document_in(state, asked))
 }
 
 fn download(_: Anyone, edit out: http.Stream, request: Request, asked: DeviceView) {

@@ -10,6 +10,7 @@ import server/saved_state
 import ./access
 import ./lookup
 import ./manuals
+import ./privacy
 import ./reports
 import ./state { database }
 

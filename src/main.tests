@@ -4,6 +4,7 @@ import tasks
 import server/access_test { Customer }
 import server/request_search
 import server/scenarios { Reply, TestClient, anonymous, as_user, power_loss, start }
+import server/two_worlds
 import ./clients {
   editor, gaps, publish, query_at, query_of, remove, replace_manual, signed_in, title_for, upload,
   writer,
@@ -498,5 +499,39 @@ test "after any history and a power loss, every reply is the model's" (
     model.check_lookups_and_gaps()
     model.check_conflicts()
     model.check_unreachable()
+  })
+}
+
+// Asks about devices that a secret would affect, and others, by both of the customers' routes.
+fn ask_as_a_customer(edit worlds: two_worlds.Worlds, models: [Str]) {
+  for model in models {
+    for region in ["eu", "us"] {
+      device = "model={model}&region={region}&made=2024-06-01&version=1"
+      worlds.also_get(["/manual?{device}", "/manual/about?{device}"])
+    }
+  }
+}
+
+test "a customer can't tell that an upload is held" {
+  two_worlds.run(with_server, worlds => {
+    _ = published("x1", "models=x1")
+    _ = worlds.secretly(owner: writer(), outsiders: [anonymous()], () => upload("eu", "regions=eu"))
+
+    // This one's id and file come after the secret's, so they mustn't count it.
+    _ = published("x2", "models=x2")
+    ask_as_a_customer(edit worlds, ["x1", "x2", "x3"])
+  })
+}
+
+// A customer who asks about a device learns whether it's covered, so only a name can be a secret.
+test "a customer can't tell what other models their manual covers" {
+  two_worlds.run(with_server, worlds => {
+    _ = worlds.secretly_either(
+      owner: writer(),
+      outsiders: [anonymous()],
+      () => upload("guide", "models=x1&regions=eu"),
+      () => upload("guide", "models=x1,unannounced&regions=eu"),
+    )
+    ask_as_a_customer(edit worlds, ["x1", "x2"])
   })
 }

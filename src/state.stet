@@ -62,6 +62,14 @@ pub spec fn State.serves(self, id: Text, device: Device) -> Bool {
   @manuals.row(id) is some(manual) and @is_best(Listing { id, coverage: manual.coverage }, device)
 }
 
+pub spec fn State.sends(self, document: Document, device: Device) -> Bool {
+  any id: Text {
+    @serves(id, device)
+      and @manuals.row(id) is some(manual)
+      and identical(manual.document.value, document)
+  }
+}
+
 pub spec fn State.status_of(self, id: Str) -> Status? { @manuals.row(id)?.status }
 
 // The manuals that customers would be sent if `added` were published and `removed` were gone.
@@ -110,6 +118,10 @@ pub fn State.manual_for(self, device: Device) -> Manual? {
   // A customer gets a published manual that covers their device.
   claim if result is some(manual) {
     manual.status is :published and manual.coverage.holds(device)
+  }
+
+  claim if result is not none {
+    any id: Text { identical(@manuals.row(id), result) and @serves(id, device) }
   }
 
   // If a published manual covers it, they get that one or one that lies strictly inside it.

@@ -1,0 +1,40 @@
+// Proves what a customer's answer doesn't depend on. Nothing calls this code. Each function asks
+// two libraries about the same device, and compares the answers, including a refusal.
+import error
+import ./conditions { DeviceView }
+import ./lookup
+import ./state { Document, State }
+
+type Answer = found(Document) | refused(error.Error)
+
+fn answer(state: State, asked: DeviceView) -> Answer {
+  :found(lookup.document_in(state, asked) catch refusal { return :refused(refusal) })
+}
+
+// The libraries have the same published manuals, and any held uploads at all.
+pub fn held_uploads_change_no_answer(a: State, b: State, asked: DeviceView) -> ProofOnly<Bool>
+    fails nothing {
+  claim result
+
+  (first, second) = (answer(a, asked), answer(b, asked))
+  proof_only(
+    identical(first, second) or any id: Text {
+      (a.status_of(id) is some(:published) or b.status_of(id) is some(:published))
+        and not identical(a.manuals.row(id), b.manuals.row(id))
+    }
+  )
+}
+
+// The same document is best for the device in both libraries, or neither covers it. What else that
+// manual covers may differ, as may all the other manuals.
+pub fn coverage_changes_no_answer(a: State, b: State, asked: DeviceView) -> ProofOnly<Bool>
+    fails nothing {
+  claim result
+
+  (first, second) = (answer(a, asked), answer(b, asked))
+  proof_only(
+    identical(first, second) or any document: Document {
+      a.sends(document, asked.device()) != b.sends(document, asked.device())
+    }
+  )
+}
