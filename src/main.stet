@@ -16,14 +16,17 @@ import ./state { database }
 
 const max_bytes_per_writer = 100 << 30
 
-fn add_routes(edit router: http.Router<Text>) {
+fn add_routes(edit router: http.Router<Text>, max_check_time: http.CpuTime) {
   lookup.add_routes(edit router)
-  manuals.add_routes(edit router)
+  manuals.add_routes(edit router, max_check_time)
   reports.add_routes(edit router)
   router.health("/healthz", () => true)
 }
 
-fn main() {
+fn main() { serve(max_check_time: 10s) }
+
+// A change is refused if it takes more CPU time than `max_check_time`.
+fn serve(max_check_time: http.CpuTime) {
   system.private_file_modes()  // so that this machine's other users can't read what it saves
   host = settings.host("HOST") else "127.0.0.1"
   port = settings.port("PORT") else 8080
@@ -45,7 +48,7 @@ fn main() {
         http_config,
         request => team.sign_in(request),
         http.coded_errors,
-        add_routes,
+        router => add_routes(edit router, max_check_time),
         store: database.upkeep(),
       )
     })

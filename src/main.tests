@@ -1,5 +1,6 @@
 // These tests run the real server on a simulated network, disk and clock.
 import json
+import sim
 import tasks
 import server/access_test { Customer }
 import server/request_search
@@ -14,12 +15,11 @@ import ./sketch { Sketch, Step, points }
 
 with scenarios
 
-fn with_server(scene: fn()) {
-  tokens = [
-    "WRITER_TOKENS=wendy:[REDACTED]wendy", "EDITOR_TOKENS=ed:[REDACTED]ed",
-  ]
-  scenarios.run(main, settings: tokens, scene)
-}
+const tokens: [Str] = [
+  "WRITER_TOKENS=wendy:[REDACTED]wendy", "EDITOR_TOKENS=ed:[REDACTED]ed",
+]
+
+fn with_server(scene: fn()) { scenarios.run(main, settings: tokens, scene) }
 
 test "writers and editors can upload, and nobody else can" {
   with_server(() => {
@@ -533,5 +533,47 @@ test "a customer can't tell what other models their manual covers" {
       () => upload("guide", "models=x1,unannounced&regions=eu"),
     )
     ask_as_a_customer(edit worlds, ["x1", "x2"])
+  })
+}
+
+// Each of these manuals lies inside the last, so it's quick to add. A survey of them all is slow.
+fn publish_nested_manuals(count: Int) {
+  for at in 0..count {
+    names = List.filled_by(count - at, number => "n{number}").join(",")
+    dates = "made_from={1000 + at}-01-01&made_before={3000 - at}-01-01"
+    versions = "version_from={at}&version_before={1000 - at}"
+    _ = published("nested", "models={names}&regions={names}&{dates}&{versions}")
+  }
+}
+
+fn impatient_main() -> u8 {
+  serve(max_check_time: 50ms) catch _ { return 1 }
+  0
+}
+
+test "a change that takes too long to check gets 422, and isn't saved" {
+  scenarios.run(impatient_main, settings: tokens, () => {
+    (general, revised) = (published("general", ""), held("revised", ""))
+    publish_nested_manuals(100)
+    before = writer().get("/manuals?limit=200").body
+
+    sim.allow_panics(4)  // Stopping a request at its limit counts as one.
+    for reply in [
+      upload("too-slow", ""),
+      publish(revised),
+      replace_manual(general, revised),
+      remove(general),
+    ] {
+      expect reply.status() == 422 and reply.text_at("error") == "over_cpu"
+    }
+
+    expect writer().get("/manuals?limit=200").body == before
+
+    // The next change is saved, and takes no part of the refused ones to the disk with it.
+    expect remove(published("small", "models=x1")).status() == 204
+    power_loss()
+    start([])
+    expect writer().get("/manuals?limit=200").body == before
+    expect served("x1", "eu") == "general"
   })
 }

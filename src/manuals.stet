@@ -13,13 +13,13 @@ import ./ties { Tie }
 
 const max_file_bytes = 256 << 20
 
-pub fn add_routes(edit router: http.Router<Text>) {
+pub fn add_routes(edit router: http.Router<Text>, max_check_time: http.CpuTime) {
   router.read("GET /manuals", list)
   router.read("GET /manuals/:id", show)
   router.stream("GET /manuals/:id/file", download)
 
   // A manual for every device has to be compared with the whole library.
-  router.with(http.Options { cpu: 10s }, changes => {
+  router.with(http.Options { cpu: max_check_time }, changes => {
     changes.write("POST /manuals/:id/publish", publish)
     changes.write("DELETE /manuals/:id", remove)
     changes.with(http.Options { max_body: max_file_bytes, stream_body: true }, uploads => {
