@@ -1,6 +1,7 @@
 expect Name.read(" X100 Pro ") == Name.read("x100 pro")
 expect Name.read("Cafe\u{301}") == Name.read("CAFÉ")
 expect Name.read(each("", " ", "a,b", "a\nb", "x\u{200B}100")) is none
+expect Name.read("é".repeat(100)) is not none and Name.read("é".repeat(101)) is none
 
 // A name in a reply, such as an example device's, has to mean the same when it's sent back.
 test "a name reads back as itself" (text: Text) {

@@ -4,7 +4,9 @@ import sim
 import tasks
 import server/access_test { Customer }
 import server/request_search
-import server/scenarios { Reply, TestClient, anonymous, as_user, power_loss, start }
+import server/scenarios {
+  Reply, TestClient, anonymous, as_user, count_files_containing, power_loss, start, wait,
+}
 import server/two_worlds
 import ./clients {
   editor, gaps, publish, query_at, query_of, remove, replace_manual, signed_in, title_for, upload,
@@ -409,6 +411,42 @@ test "whatever fails, an acknowledged upload is kept, and a retry doesn't save i
       expect writer().get("/manuals/{id}/file").body == "edition{at}"
       if retry.status() == 201 { expect served("x1", "eu") == "edition{at}" }
     }
+  })
+}
+
+test "whatever fails, a replacement is done whole or not at all, and stays if it was acknowledged" {
+  with_server(() => {
+    (first, second) = (published("first", ""), held("second", ""))
+    reply = simulate(() => replace_manual(first, second))
+    power_loss()
+    start([])
+
+    is_replaced = served("x1", "eu") == "second"
+    if reply.end is :status(204) { expect is_replaced }
+    expect writer().get("/manuals/{second}/file").body == "second"
+    if is_replaced {
+      expect writer().get("/manuals/{first}").status() == 404
+    } else {
+      expect served("x1", "eu") == "first"
+      expect writer().get("/manuals/{second}").text_at("status") == "held"
+    }
+  })
+}
+
+test "removing or replacing a manual deletes its file, but not another manual's copy of it" {
+  with_server(() => {
+    contents = "the first edition's text"
+    ids = ["x1", "x2"].map(model => {
+      writer().post("/manuals?title=a&filename=a&models={model}", contents, :text).text_at("id")
+    })
+
+    expect remove(ids[0]).status() == 204
+    wait(1h)
+    expect count_files_containing(contents) == 1 and served("x2", "eu") == contents
+
+    expect replace_manual(ids[1], held("second", "models=x2")).status() == 204
+    wait(1h)
+    expect count_files_containing(contents) == 0 and served("x2", "eu") == "second"
   })
 }
 

@@ -62,6 +62,12 @@ fn main() {
   if count_in(api, "/reports/conflicts", "held") != 2 { panic("two uploads should be held") }
   if count_in(api, "/reports/unreachable", "unreachable") != 0 { panic("all should be reachable") }
   if count_in(api, "/manuals?limit=200", "manuals") != 200 { panic("the page should be full") }
+
+  extra = web.Request { method: "POST", body: :bytes("application/pdf", "extra") }
+  if api.send("{uploads}&models=unknown", extra).status() != 409 {
+    panic("the library should be full")
+  }
+
   _ = api.post("/manuals/{revised}/publish?replaces={general}", :empty)
 
   _ = exec.stop(server, :kill, 0s)
