@@ -116,6 +116,13 @@ fn Unreachable.of(state: State) -> Unreachable {
         and not any device: Device { state.serves(id, device) })
   }
 
+  // Each is shown with its own coverage.
+  claim every hidden in result.unreachable {
+    state.manuals.row(hidden.manual.id) is some(manual) and every asked: DeviceView {
+      hidden.coverage.sent_back().allow(asked) == manual.coverage.holds(asked.device())
+    }
+  }
+
   // Each example is a device that the manual covers, and whose customer is sent the other one.
   claim every hidden in result.unreachable {
     hidden.coverage.sent_back().allow(hidden.example)
