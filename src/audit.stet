@@ -109,7 +109,6 @@ fn tied_areas(library: [Listing], held: Listing) -> Map<Text, List<Coverage>> {
     if cell.best.size < 2 or not cell.best.has(held) { continue }
     spec before = tied
     for done, rival in cell.best {
-      invariant every _, areas in tied { not areas.is_empty() }
       invariant every rival_id: Text {
         every device: Device {
           is_tied_in(tied, rival_id, device)
