@@ -8,6 +8,8 @@
   Nothing is published just because its conflict went away.
 - **May a removal leave a tie?** The spec only speaks of uploads. Removing the manual that settles an
   overlap would do the same harm, so it's refused, with an example device.
+- **Must an unannounced model stay secret from someone who guesses its name?** Customers don't sign in,
+  so anyone who asks about it gets its manual, once that's published.
 
 ## Rules that must always hold
 1. I get a manual that covers my device, and no published manual for it is more specific. If any
@@ -34,5 +36,8 @@
   "other-2" and so on.
 - A manual's file and conditions never change. Removing or replacing it deletes the file for good.
 - Files are sent as downloads, and HTML and scripts are sent as plain text.
-- Customers aren't shown a manual's coverage, which may name models that haven't been announced.
+- Customers aren't shown a manual's coverage, which may name models that haven't been announced, and
+  can't tell that an upload is held.
+- A gap, an overlap or an example that's sent back in a request means the same devices. But a request's
+  head holds 32 KB, so one that lists thousands of names is refused, and has to be split or narrowed.
 - An upload to a full library gets 409. A change that takes over 10 s to check gets 422. Neither is saved.

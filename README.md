@@ -63,24 +63,52 @@ A condition that's left out allows anything. A range includes its `from`, but no
 The library holds 10,000 manuals of up to 256 MiB, and 100 GiB from each uploader. When it's full, a
 lookup takes about 5 ms, and a report or a change that touches every manual typically takes 0.2 s.
 Thousands of manuals with unrelated conditions can leave megabytes of gaps, so narrow that report.
+Manuals that are nested hundreds deep, each with long lists of models and regions, are the slowest that
+we've found. With 800 of those a report took 11 s, and a change that touched them all got 422.
 
 ## What's proved, and what's tested
 
-These are proved for every library and device, taking the store's word for its tables:
+These are proved for every library and device, taking the store's word for its tables.
+
+**Lookups**
 - One manual overrides another exactly when its devices are a strict subset of the other's.
 - The manual chosen for a device is published and covers it, and lies strictly inside every other
   published manual that does. One is chosen whenever a published manual covers the device.
-- No route can leave a device with two equally good manuals.
+- A lookup's answer, or its refusal, depends only on which document is best for the device. Held
+  uploads make no difference to it, and nor does what else a manual covers.
+
+**Changes**
+- No route can leave a device with two equally good manuals, or change a manual's file or conditions.
+  Only an editor's request can change or remove a stored manual.
 - An upload is held only with an example device, and publishing it really would give that device a tie.
+- Publishing, replacing and removing are refused only for a manual that's missing or has the wrong
+  status, or with a device and two manuals that really would tie. A refusal changes nothing.
+- Otherwise each does what was asked. They and uploads leave every other manual as it was.
+
+**Reports**
 - The gaps contain no covered device, and contain every uncovered one that was asked about.
-- A published manual is found unreachable exactly when it's the best for no device.
+- A held upload's conflicts name every rival, each with exactly the devices where it would tie, and
+  with one of those as its example.
+- A published manual is reported as unreachable exactly when it's the best for no device. It's shown
+  with its own coverage, a device in that, and the manual that's best for that device.
+- The search that finds ties, gaps and unreachable manuals never panics.
 
-The proofs are about calls that finish. That they finish, and how fast, is only tested. So are:
-- reading conditions and devices from requests, and writing them in replies
-- the report of conflicts, and that publishing and removing do what's asked unless there's a real tie,
-  which are compared with a model that tries every device of a small world
+**Conditions**
+- Conditions that have been read cover just the devices that meet them, and are refused only if none does.
+- A coverage, gap or overlap that's shown has the same devices when its fields are given as conditions.
+  An example that's shown is the same device when its fields are given in a lookup.
+- A version reads back from its text, and a list has just the names between its commas.
+
+The proofs stop at the records that a handler reads and replies with, and are about calls that finish.
+The rest is only tested:
+- JSON and query strings, the text of dates, and that a name's one spelling reads back as itself
+- that each handler passes on the right values, including the tie in a reply, and that the report of
+  conflicts has each held upload once in its pages. Drawn histories of requests are compared with a
+  model that tries every device of a small world, and what the replies show is sent back.
+- that the headers and bodies that customers are sent give away no held upload and no other model's
+  name. How long a reply takes isn't checked.
 - that gaps don't overlap, and that no two could be joined (they may not be the fewest possible)
-- who may use each route, sending the chosen file, simultaneous requests, and surviving crashes
+- who may use each route, sending and deleting files, simultaneous requests, and surviving crashes
+- that calls finish, and how fast. The 422 for a slow change is tested with 50 ms in place of 10 s.
 
-Two rules are checked at every change: only an editor changes or removes a stored manual, and the
-library holds at most 10,000.
+That the library holds at most 10,000 manuals is checked at every change, and isn't proved.
