@@ -1,3 +1,6 @@
+import tasks
+import ./coverage { Span }
+import ./names { Names }
 import ./sketch { Point, Sketch, best_at, ids, listings, points }
 
 test "the best manuals for each device are the model's" (sketches: [Sketch; 6]) {
@@ -26,3 +29,32 @@ test "being smaller doesn't win if the coverage sticks out" {
 
 expect best_for(listings([Sketch {}, Sketch {}]), device).size == 2
 expect best_for([], device).is_empty()
+
+// A customer's request is stopped after 250 ms of CPU time, which a test measures by counting
+// steps.
+fn best_in_time(library: [Listing], asked: Device) -> List<Text> {
+  best = tasks.isolated(limits: tasks.Limits { cpu: :total(250ms) }, () => best_for(library, asked))
+  best.map(manual => manual.id)
+}
+
+fn only(listed: [Text]) -> Names { :only(Frozen.of(names.list_of(listed))) }
+
+fn listing(id: Str, area: Coverage) -> Listing { Listing { id, coverage: Frozen.of(area) } }
+
+test "a lookup is quick after the manual that settles thousands of overlaps has been replaced" {
+  bundles = List.filled_by(5_000, at => {
+    listing("{at}", Coverage { ..coverage.everything(), models: only(["charger", "m{at}"]) })
+  })
+
+  charger = listing("charger", Coverage { ..coverage.everything(), models: only(["charger"]) })
+  expect best_in_time(bundles + [charger], charger.coverage.example()) == ["charger"]
+}
+
+test "a lookup is quick when a large family of models has a manual for each of many versions" {
+  family = Coverage { ..coverage.everything(), models: only(List.filled_by(2_000, at => "m{at}")) }
+  library = List.filled_by(1_500, at => {
+    listing("{at}", Coverage { ..family, versions: Span { ..family.versions, from: at } })
+  })
+
+  expect best_in_time(library, Device { ..family.example(), version: 9_999 }) == ["1499"]
+}
