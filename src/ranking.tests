@@ -58,3 +58,45 @@ test "a lookup is quick when a large family of models has a manual for each of m
 
   expect best_in_time(library, Device { ..family.example(), version: 9_999 }) == ["1499"]
 }
+
+// How the other manuals for a device are broader than its best one.
+type Breadth = own_model | own_region | other_regions | earlier | earlier_and_later_version
+
+fn broader(best: Coverage, breadth: Breadth, at: Int) -> Coverage {
+  own: List<Text> = ["own-{at}"]
+  made = Span { ..best.made, from: best.made.from - 1 - at }
+  match breadth {
+    :own_model => Coverage { ..best, models: only(own + best.models.listed()) }
+    :own_region => Coverage { ..best, regions: only(own + best.regions.listed()) }
+    :other_regions => Coverage { ..best, regions: only(own).complement() }
+    :earlier => Coverage { ..best, made }
+    :earlier_and_later_version => {
+      Coverage { ..best, made, versions: Span { ..best.versions, before: 20_000 - at } }
+    }
+  }
+}
+
+type Shape = Int where 0 <= it < 3
+type Position = Int where 0 <= it < 10_000
+
+test "a lookup is quick however its manuals overlap, and whichever came first" (
+  breadths: [Breadth; 2],
+  shape: Shape,
+  position: Position,
+  is_reversed: Bool,
+) {
+  (count, family_size) = [(10_000, 1), (3_000, 100), (500, 3_500)][shape]
+  best = Coverage {
+    models: only(List.filled_by(family_size, at => "m{at}")),
+    regions: only(["eu"]),
+    made: Span { from: 20_000, before: 20_001 },
+    versions: Span { from: 1, before: 2 },
+  }
+
+  var library =
+    List.filled_by(count - 1, at => { listing("{at}", broader(best, breadths[at % 2], at)) })
+
+  library.insert(position % count, listing("best", best))
+  if is_reversed { library.reverse() }
+  expect best_in_time(library, best.example()) == ["best"]
+}
