@@ -16,12 +16,14 @@ pub fn list_of(names: [Text]) -> NameList {
   list
 }
 
-fn is_listed(name: Str, list: NameList) -> Bool {
-  claim result == list.has(name)
+fn position_of(name: Str, list: NameList) -> Size? {
+  claim (result is not none) == list.has(name)
 
   at = list.partition_point(each => each < name)
-  at < list.size and list[at] == name
+  if at < list.size and list[at] == name { at } else { none }
 }
+
+fn is_listed(name: Str, list: NameList) -> Bool { position_of(name, list) is not none }
 
 // Makes up a name that isn't in the list.
 fn unlisted_name(list: [Text]) -> Text {
@@ -60,6 +62,14 @@ pub fn Names.listed(self) -> [Text] {
 
 pub fn Names.is_empty(self) -> Bool { self is :only(list) and list.is_empty() }
 
+// A set that lies strictly inside another has a lower rank.
+pub fn Names.rank(self) -> (Bool, Int) {
+  match self {
+    :only(list) => (false, list.size)
+    :except(list) => (true, -list.size)
+  }
+}
+
 pub fn Names.example(self) -> Text {
   require not @is_empty()
   claim @holds(result)
@@ -70,7 +80,18 @@ pub fn Names.example(self) -> Text {
   }
 }
 
-fn is_sublist(part: NameList, whole: NameList) -> Bool { part.all(name => is_listed(name, whole)) }
+fn is_sublist(part: NameList, whole: NameList) -> Bool {
+  claim result == every name in part { whole.has(name) }
+
+  // A family's manuals have much the same list, so a name usually comes right after the last one.
+  var next = 0
+  for name in part {
+    if whole.get(next) != name { next = position_of(name, whole) else return false }
+    next += 1
+  }
+
+  true
+}
 
 fn share_a_name(a: NameList, b: NameList) -> Bool {
   claim result == any name in a { b.has(name) }

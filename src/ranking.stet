@@ -21,6 +21,12 @@ fn Listing.overrides(self, other: Listing) -> Bool {
   @coverage.overrides(other.coverage.value)
 }
 
+// A manual that overrides another is less broad, but one that's less broad needn't override it.
+fn Listing.breadth(self) -> ((Bool, Int), (Bool, Int), Int, Int) {
+  Coverage { models, regions, made, versions } = @coverage.value
+  (models.rank(), regions.rank(), made.before - made.from, versions.before - versions.from)
+}
+
 // Returns the manuals that none of the others overrides.
 pub fn innermost(manuals: [Listing]) -> List<Listing> {
   claim every kept in result { manuals.has(kept) }
@@ -36,7 +42,9 @@ pub fn innermost(manuals: [Listing]) -> List<Listing> {
     every i in 0..j { result[i] != result[j] }
   }
 
-  var best = List<Listing>()
+  // If one manual overrides all the rest, it's the narrowest. Starting with it saves comparing the
+  // rest with each other.
+  var best: List<Listing> = [manuals.min_by(manual => manual.breadth()) else return []]
   for at, manual in manuals {
     invariant every a in best {
       every b in best { not beats(a, b) }
