@@ -87,16 +87,18 @@ fn Held.of(state: State, library: [Listing], upload: Listing) -> Held {
 }
 
 // Published manuals never tie with each other, so every conflict belongs to a held upload.
-fn conflicts(_: Editor, request: Request, paging: Paging) -> HeldPage {
-  database.read(request, state => {
-    library = state.published()
-    page = state.manuals.all().page(paging.from, paging.limit, (id, manual) => {
-      if manual.status is not :held { return none }
-      Held.of(state, library, manual.listing(id))
-    })
-
-    HeldPage { held: page.items, next: page.next }
+fn HeldPage.of(state: State, paging: Paging) -> HeldPage {
+  library = state.published()
+  page = state.manuals.all().page(paging.from, paging.limit, (id, manual) => {
+    if manual.status is not :held { return none }
+    Held.of(state, library, manual.listing(id))
   })
+
+  HeldPage { held: page.items, next: page.next }
+}
+
+fn conflicts(_: Editor, request: Request, paging: Paging) -> HeldPage {
+  database.read(request, state => HeldPage.of(state, paging))
 }
 
 data Hidden is Json {

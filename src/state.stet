@@ -32,6 +32,8 @@ pub fn Manual.listing(self, id: Str) -> Listing { Listing { id, coverage: @cover
 pub type State { pub readonly manuals: store.Table<Text, Manual> = store.Table() }
 pub State is store.Tables
 
+pub fn State.new() -> State { State {} }
+
 pub const database = saved_state.Database<State>.new()
 
 spec fn State.is_published(self, listing: Listing) -> Bool {
