@@ -28,17 +28,47 @@ fn for_version(area: Coverage, number: Int) -> Coverage {
   Coverage { ..area, versions: Span { from: number, before: number + 1 } }
 }
 
-// A request has 30 s. This allows far less, so that the libraries here can be small.
-fn page_in_time(state: State, paging: Paging) -> HeldPage {
-  tasks.isolated(limits: tasks.Limits { cpu: :total(1s) }, () => HeldPage.of(state, paging))
-}
+// A request has 30 s. These tests allow far less, so that their libraries can be small.
+fn cpu(limit: Duration) -> tasks.Limits { tasks.Limits { cpu: :total(limit) } }
 
 test "a page of conflicts comes in time when many editions of a general manual are held" {
+  set_time_limit(120s)
   var state = State()
   general = family("m", 100)
   expect not upload(edit state, general)
   for number in 0..500 { expect not upload(edit state, for_version(general, number)) }
   for _ in 0..200 { expect upload(edit state, general) }
 
-  expect page_in_time(state, Paging { limit: 200 }).held[0].manual.id == "00501"
+  page = tasks.isolated(limits: cpu(1s), () => HeldPage.of(state, Paging { limit: 200 }))
+  expect page.held[0].manual.id == "00501"
+}
+
+// What makes the held uploads costly to compare with the library.
+type Burden = many_manuals | long_lists | long_list_in_upload | another_family
+
+test "whatever makes held uploads costly, each page comes in time, and none is left out" {
+  set_time_limit(120s)
+  anything = coverage.everything()
+  (manual, manual_count, held) = match each(Burden.all) {
+    :many_manuals => (anything, 150, anything)
+    :long_lists => (family("m", 200), 30, anything)
+    :long_list_in_upload => (family("m", 1), 10, family("m", 400))
+    :another_family => (family("m", 1_000), 20, family("n", 1_000))
+  }
+
+  var state = State()
+  expect not upload(edit state, held)
+  for number in 0..manual_count { expect not upload(edit state, for_version(manual, number)) }
+  for _ in 0..200 { expect upload(edit state, held) }
+
+  var found = List<Text>(), from = ""
+  loop {
+    paging = Paging { from, limit: 200 }
+    page = tasks.isolated(limits: cpu(100ms), () => HeldPage.of(state, paging))
+    expect not page.held.is_empty()
+    found += page.held.map(shown => shown.manual.id)
+    from = page.next else break
+  }
+
+  expect found == List.filled_by(200, at => (manual_count + 1 + at).zero_pad(5))
 }
