@@ -49,8 +49,9 @@ editor publishes it with `replaces`.
 
 An editor may do all that a writer may. Publishing and removing answer 204, or 409 with a `tie`, which
 has an example device and its two manuals. `/manuals` and `/reports/conflicts` come in pages: pass
-`limit` (up to 200), and the reply's `next` as `from`. A write can be retried safely under an
-`Idempotency-Key` header. `/healthz` says whether the server is ready.
+`limit` (up to 200), and the reply's `next` as `from`. A page that's large or slow to work out ends
+early, so go on until there's no `next`. A write can be retried safely under an `Idempotency-Key`
+header. `/healthz` says whether the server is ready.
 
 | Condition | Example |
 |-|-|

@@ -10,6 +10,7 @@ import ./manuals { Paging }
 import ./merging
 import ./ranking { Listing }
 import ./state { database, State }
+import ./survey
 
 pub fn add_routes(edit router: http.Router<Text>) {
   router.read("GET /reports/gaps", gaps)
@@ -86,10 +87,30 @@ fn Held.of(state: State, library: [Listing], upload: Listing) -> Held {
   Held { manual: mention(state, upload.id), conflicts: found }
 }
 
+const max_page_effort = 2_000_000  // About half a second.
+
+// Each held upload takes a survey, so a page only has as many as fit in `max_effort`, or else one.
+fn page_length(state: State, library: [Listing], paging: Paging, max_effort: Int) -> Int {
+  uploads = state.manuals.all().page(paging.from, paging.limit, (id, manual) => {
+    if manual.status is not :held { return none }
+    manual.listing(id)
+  })
+
+  var length = 0, effort = 0
+  for upload in uploads.items {
+    effort += survey.effort(library, upload.coverage.value)
+    if effort > max_effort { break }
+    length += 1
+  }
+
+  max(length, 1)
+}
+
 // Published manuals never tie with each other, so every conflict belongs to a held upload.
-fn HeldPage.of(state: State, paging: Paging) -> HeldPage {
+fn HeldPage.of(state: State, paging: Paging, max_effort: Int = max_page_effort) -> HeldPage {
   library = state.published()
-  page = state.manuals.all().page(paging.from, paging.limit, (id, manual) => {
+  length = page_length(state, library, paging, max_effort)
+  page = state.manuals.all().page(paging.from, length, (id, manual) => {
     if manual.status is not :held { return none }
     Held.of(state, library, manual.listing(id))
   })

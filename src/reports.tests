@@ -64,7 +64,8 @@ test "whatever makes held uploads costly, each page comes in time, and none is l
   var found = List<Text>(), from = ""
   loop {
     paging = Paging { from, limit: 200 }
-    page = tasks.isolated(limits: cpu(100ms), () => HeldPage.of(state, paging))
+    page =
+      tasks.isolated(limits: cpu(100ms), () => HeldPage.of(state, paging, max_page_effort / 10))
     expect not page.held.is_empty()
     found += page.held.map(shown => shown.manual.id)
     from = page.next else break

@@ -114,6 +114,17 @@ pub fn cells(library: [Listing], area: Coverage) -> List<Cell> {
   done
 }
 
+fn name_count(area: Coverage) -> Int { area.models.listed().size + area.regions.listed().size }
+
+// Guesses how much work `cells` would do, where comparing one name counts as 1. A manual that
+// overlaps the area is compared again after every cut, and any other is compared just once.
+pub fn effort(library: [Listing], area: Coverage) -> Int {
+  library.sum(manual => {
+    (ours, theirs) = (name_count(area), name_count(manual.coverage.value))
+    if manual.coverage.overlaps(area) { 100 + ours + theirs } else { 1 + min(ours, theirs) }
+  })
+}
+
 proof fn narrowing_twice(area: Coverage, few: [Listing], more: [Listing], library: [Listing]) {
   require suffice_in(area, few, more), suffice_in(area, more, library)
   claim suffice_in(area, few, library)
