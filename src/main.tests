@@ -615,3 +615,22 @@ test "a change that takes too long to check gets 422, and isn't saved" {
     expect served("x1", "eu") == "general"
   })
 }
+
+// Returns a published manual, and a wider edition of it that's held but no longer ties.
+fn two_editions() -> (Text, Text) {
+  (first, rival) = (published("first", "models=x1"), published("rival", "models=x2,x3"))
+  second = held("second", "models=x1,x2")
+  expect remove(rival).status() == 204
+  (first, second)
+}
+
+test "a misspelled `replaces` is refused, since the old edition would go on being served" {
+  with_server(() => {
+    (first, second) = two_editions()
+    reply = editor().post("/manuals/{second}/publish?replace={first}", "")
+    expect reply.status() == 400 and reply.text_at("field") == "replace"
+
+    expect replace_manual(first, second).status() == 204
+    expect served("x1", "eu") == "second"
+  })
+}
