@@ -634,3 +634,27 @@ test "a misspelled `replaces` is refused, since the old edition would go on bein
     expect served("x1", "eu") == "second"
   })
 }
+
+test "a change that's told something it wouldn't act on is refused, and nothing changes" {
+  name = each("replaces", "Replaces", "replaces_id", "models", "title", "dry_run")
+  with_server(() => {
+    (first, second) = two_editions()
+    before = writer().get("/manuals").body
+    for (method, path, known) in [
+      ("POST", "/manuals/{second}/publish?", "replaces"),
+      ("DELETE", "/manuals/{first}?", ""),
+    ] {
+      expect editor().call(method, path, "{name}={first}", :form).status() == 400
+      expect editor().call(method, path, json.object().put(name, first).finish()).status() == 400
+      if name != known {
+        expect editor().call(method, "{path}{name}={first}", "").text_at("field") == name
+      }
+    }
+
+    if name is not ("models" | "title") {
+      expect upload("third", "{name}={first}").text_at("field") == name
+    }
+
+    expect writer().get("/manuals").body == before
+  })
+}
