@@ -32,6 +32,7 @@
 - A version has one to three numbers, each under 1,000,000. 2 is 2.0.0, 1.10 comes after 1.9, and a
   suffix such as -beta is refused.
 - A condition that's misspelled, empty, repeated or impossible to meet gets 400, as does an empty file.
+- An upload, a publish or a removal gets 400 for a parameter that it doesn't take. The last two take no body.
 - Where an example device needs a model or a region that isn't listed, it's called "other", or else
   "other-2" and so on.
 - A manual's file and conditions never change. Removing or replacing it deletes the file for good.

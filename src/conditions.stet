@@ -3,7 +3,6 @@ import error
 import json { Json }
 import time
 import unicode
-import url
 import server/http
 import ./coverage { Coverage, Device, Span, all_dates, all_versions }
 import ./names { NameList, Names }
@@ -59,7 +58,7 @@ pub CommaList is FromText {
 }
 
 // A condition that's left out allows anything. So an empty one is refused, and a route that takes
-// these calls `refuse_unknown`, or a slip would send a manual to devices that it wasn't meant for.
+// these calls `strict.refuse_unknown`, or a slip would send a manual to the wrong devices.
 pub data Conditions {
   models: CommaList? = none,
   except_models: CommaList? = none,
@@ -87,21 +86,10 @@ pub spec fn Conditions.allow(self, device: DeviceView) -> Bool {
     and (if @version_before is some(before) { device.version.number < before.number })
 }
 
-const condition_names: List<Text> = [
+pub const param_names: List<Text> = [
   "models", "except_models", "regions", "except_regions",
   "made_from", "made_before", "version_from", "version_before",
 ]
-
-// Fails if the query has a parameter that's neither a condition nor one of `others`.
-pub fn refuse_unknown(request: http.Request, others: [Str] = []) {
-  query = request.target().cut('?').1 else return
-  for param in url.parse_query(query) {
-    name = param.name
-    if not condition_names.has(name) and not others.has(name) {
-      fail error.with_field(error.bad_request("isn't a parameter of this route"), name)
-    }
-  }
-}
 
 fn names_allowed(only: CommaList?, except: CommaList?) -> Names? {
   claim every key: Text {

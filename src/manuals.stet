@@ -9,6 +9,7 @@ import ./access { Editor, Writer }
 import ./conditions { Conditions, CoverageView, DeviceView }
 import ./ranking { Listing }
 import ./state { database, Document, Label, Manual, Status }
+import ./strict
 import ./ties { Tie }
 
 const max_file_bytes = 256 << 20
@@ -96,7 +97,7 @@ fn upload(
   sent: Upload,
   given: Conditions,
 ) {
-  conditions.refuse_unknown(request, ["title", "filename"])
+  strict.refuse_unknown(request, conditions.param_names + ["title", "filename"])
   coverage = Frozen.of(given.coverage())
   media_type = request.header("content-type") else "application/octet-stream"
   attachments.receive(
@@ -140,13 +141,23 @@ fn refusal(tie: Tie) -> http.Response {
 data Publishing { replaces: Text? }
 Publishing is http.Query { null_is_none = false }
 
-fn publish(editor: Editor, request: Request, id: Str, sent: Publishing) -> http.Response {
+fn publish(
+  editor: Editor,
+  request: Request,
+  id: Str,
+  sent: Publishing,
+  body: http.Body,
+) -> http.Response {
+  strict.refuse_unknown(request, ["replaces"])
+  strict.refuse_body(body)
   database.write(request, editor, (state, _) => {
     if state.publish(id, sent.replaces) is some(tie) { refusal(tie) } else { http.empty(204) }
   })
 }
 
-fn remove(editor: Editor, request: Request, id: Str) -> http.Response {
+fn remove(editor: Editor, request: Request, id: Str, body: http.Body) -> http.Response {
+  strict.refuse_unknown(request, [])
+  strict.refuse_body(body)
   database.write(request, editor, (state, _) => {
     if state.remove(id) is some(tie) { refusal(tie) } else { http.empty(204) }
   })

@@ -10,6 +10,7 @@ import ./manuals { Paging }
 import ./merging
 import ./ranking { Listing }
 import ./state { database, State }
+import ./strict
 import ./survey
 
 pub fn add_routes(edit router: http.Router<Text>) {
@@ -44,7 +45,7 @@ fn Gaps.of(state: State, scope: Coverage) -> Gaps {
 }
 
 fn gaps(_: Editor, request: Request, given: Conditions) -> Gaps {
-  conditions.refuse_unknown(request)
+  strict.refuse_unknown(request, conditions.param_names)
   scope = given.coverage()
   database.read(request, state => Gaps.of(state, scope))
 }
