@@ -10,6 +10,16 @@
   overlap would do the same harm, so it's refused, with an example device.
 - **Must an unannounced model stay secret from someone who guesses its name?** Customers don't sign in,
   so anyone who asks about it gets its manual, once that's published.
+- **Should the Turkish İ and ı match i?** Case follows Unicode's default rules, so `TÜRKİYE` isn't
+  `Türkiye`, and gets a more general manual or none. Joining them would respell stored conditions, and
+  two published manuals could then tie.
+- **Is 1.05 the same version as 1.5?** It is here, since each part is a whole number. Firmware that's
+  numbered in decimals, where 1.05 comes before 1.1, would get the wrong manuals.
+- **Should a model such as S21+ be safe to type into an address?** A bare + means a space there, so it's
+  read as S21. Refusing spaces around a name would catch that, but would also refuse `x1,+x2`.
+- **Will lists have thousands of names, or be nested a thousand deep?** The first can't be sent in a
+  request, and the second is too slow to check (README.md has the figures). They would need conditions
+  in a request's body, and a different search.
 
 ## Rules that must always hold
 1. I get a manual that covers my device, and no published manual for it is more specific. If any
@@ -40,5 +50,7 @@
 - Customers aren't shown a manual's coverage, which may name models that haven't been announced, and
   can't tell that an upload is held.
 - A gap, an overlap or an example that's sent back in a request means the same devices. But a request's
-  head holds 32 KB, so one that lists thousands of names is refused, and has to be split or narrowed.
-- An upload to a full library gets 409. A change that takes over 10 s to check gets 422. Neither is saved.
+  head holds 32 KB, so one that lists thousands of names gets 414, and has to be split or narrowed.
+- An upload to a full library gets 409. A change that takes over 10 s to check gets 422. Neither is saved,
+  though after a 422 the upload's file takes up disk space until the server is restarted.
+- A report that takes over 30 s gets 504. A manual whose file is missing or cut short on disk gets 503.

@@ -60,12 +60,14 @@ header. `/healthz` says whether the server is ready.
 | `version_from`, `version_before` | `2.10.1` |
 
 A condition that's left out allows anything. A range includes its `from`, but not its `before`.
+Percent-encode names as in any query: the model S21+ is `S21%2B`, and a bare `+` is a space.
 
 The library holds 10,000 manuals of up to 256 MiB, and 100 GiB from each uploader. When it's full, a
 lookup takes about 5 ms, and a report or a change that touches every manual typically takes 0.2 s.
 Thousands of manuals with unrelated conditions can leave megabytes of gaps, so narrow that report.
 Manuals that are nested hundreds deep, each with long lists of models and regions, are the slowest that
-we've found. With 800 of those a report took 11 s, and a change that touched them all got 422.
+we've found. With 800 of those a report takes 5 s. With 1,400 it takes 22 s, and a change that touches
+them all gets 422.
 
 ## What's proved, and what's tested
 

@@ -32,6 +32,7 @@ pub fn Manual.listing(self, id: Str) -> Listing { Listing { id, coverage: @cover
 pub type State { pub readonly manuals: store.Table<Text, Manual> = store.Table() }
 pub State is store.Tables
 
+// An empty library, for other modules' tests.
 pub fn State.new() -> State { State {} }
 
 pub const database = saved_state.Database<State>.new()
