@@ -71,7 +71,8 @@ them all gets 422.
 
 ## What's proved, and what's tested
 
-These are proved for every library and device, taking the store's word for its tables.
+These are proved for every library and device, taking the store's word for its tables. They don't
+say that an answer comes in time: a request that's stopped at a limit gets an error instead.
 
 **Lookups**
 - One manual overrides another exactly when its devices are a strict subset of the other's.
@@ -94,7 +95,8 @@ These are proved for every library and device, taking the store's word for its t
   with one of those as its example.
 - A published manual is reported as unreachable exactly when it's the best for no device. It's shown
   with its own coverage, a device in that, and the manual that's best for that device.
-- The search that finds ties, gaps and unreachable manuals never panics.
+- The search behind ties, gaps and unreachable manuals never panics. That the rest of a report
+  doesn't is only tested.
 
 **Conditions**
 - Conditions that have been read cover just the devices that meet them, and are refused only if none does.
@@ -102,9 +104,10 @@ These are proved for every library and device, taking the store's word for its t
   An example that's shown is the same device when its fields are given in a lookup.
 - A version reads back from its text, and a list has just the names between its commas.
 
-The proofs stop at the records that a handler reads and replies with, and are about calls that finish.
-The rest is only tested:
-- JSON and query strings, the text of dates, and that a name's one spelling reads back as itself
+The proofs start once a request has been read, and stop before the reply is written. The rest is only
+tested:
+- JSON, query strings and dates, and refusing what a route doesn't take
+- which spellings are the same name, and which of two versions is the later
 - that each handler passes on the right values, including the tie in a reply, and that the report of
   conflicts has each held upload once in its pages. Drawn histories of requests are compared with a
   model that tries every device of a small world, and what the replies show is sent back.
@@ -112,6 +115,7 @@ The rest is only tested:
   name. How long a reply takes isn't checked.
 - that gaps don't overlap, and that no two could be joined (they may not be the fewest possible)
 - who may use each route, sending and deleting files, simultaneous requests, and surviving crashes
-- that calls finish, and how fast. The 422 for a slow change is tested with 50 ms in place of 10 s.
+- that calls finish, and how fast. Lookups and pages of conflicts are tested in large libraries, by
+  counting steps. The 422 for a slow change is tested with 50 ms in place of 10 s.
 
 That the library holds at most 10,000 manuals is checked at every change, and isn't proved.
