@@ -29,6 +29,15 @@ fn count_in(api: web.Client, path: Url, list: Str) -> Int {
   api.get(path).json().at(list).items().count()
 }
 
+fn count_held(api: web.Client) -> Int {
+  var count = 0, from = ""
+  loop {
+    page = api.get("/reports/conflicts?from={from}").json()
+    count += page.at("held").items().count()
+    from = page.at("next").opt_text() else return count
+  }
+}
+
 fn served(api: web.Client, model: Str) -> List<u8> {
   path: Url = "/manual?model={model}&region=eu&made=2024-06-01&version=100"
   api.request(path, web.Request { max_body: largest_file }).body
@@ -59,7 +68,7 @@ fn main() {
   general = upload(api, uploads, "general")
   revised = upload(api, uploads, "revised")
   _ = upload(api, "{uploads}&regions=eu", "regional")
-  if count_in(api, "/reports/conflicts", "held") != 2 { panic("two uploads should be held") }
+  if count_held(api) != 2 { panic("two uploads should be held") }
   if count_in(api, "/reports/unreachable", "unreachable") != 0 { panic("all should be reachable") }
   if count_in(api, "/manuals?limit=200", "manuals") != 200 { panic("the page should be full") }
 
