@@ -658,3 +658,53 @@ test "a change that's told something it wouldn't act on is refused, and nothing 
     expect writer().get("/manuals").body == before
   })
 }
+
+fn is_refused_for_a_plus(reply: Reply, field: Str) -> Bool {
+  reply.status() == 400
+    and reply.text_at("field") == field
+    and reply.text_at("message").contains("%2B")
+}
+
+test "a name that ends in a bare + is refused, so the S21 and the S21+ keep their own manuals" {
+  with_server(() => {
+    _ = published("base", "models=S21")
+    _ = published("plus", "models=S21%2B")
+    expect served("S21%2B", "eu") == "plus"
+    for model in ["S21", "S21%20", "+S21"] { expect served(model, "eu") == "base" }
+
+    for (conditions, field) in [
+      ("models=S21+&regions=eu", "models"),
+      ("models=S22,S22+", "models"),
+      ("models=S22+,S23", "models"),
+      ("models=S22+%2CS23", "models"),
+      ("models=S22+%20", "models"),
+      ("models=S22%2B+", "models"),
+      ("except_models=S21+", "except_models"),
+      ("models=S22&regions=eu+", "regions"),
+    ] {
+      expect is_refused_for_a_plus(upload("slip", conditions), field)
+    }
+
+    expect writer().get("/manuals").int_at("manuals.size") == 2
+    expect served("S21", "eu") == "base"
+
+    for route in ["/manual", "/manual/about"] {
+      path = "{route}?made=2024-06-01&version=1"
+      refused = anonymous().get("{path}&model=S21+&region=eu")
+      expect is_refused_for_a_plus(refused, "model")
+      unknown = anonymous().get("{path}&model=Z1+&region=eu")
+      expect unknown.status() == 400 and unknown.body == refused.body
+      expect is_refused_for_a_plus(anonymous().get("{path}&model=S21&region=eu+"), "region")
+    }
+
+    _ = published("next", "models=S22")
+    expect is_refused_for_a_plus(editor().get("/reports/gaps?models=S22+"), "models")
+    expect editor().get("/reports/gaps?models=S22%2B").body == `{"gaps":[{"models":["s22+"]}]}`
+
+    path = "/manuals?title=Tablets+&filename=a+&models=Galaxy+Tab,+Z9"
+    tablets = writer().post(path, "tablets", :text)
+    expect tablets.status() == 201 and tablets.json_at("coverage.models") == `["galaxy tab","z9"]`
+    expect tablets.text_at("title") == "Tablets " and tablets.text_at("filename") == "a "
+    for model in ["Galaxy+Tab", "GALAXY%20TAB"] { expect served(model, "eu") == "tablets" }
+  })
+}
