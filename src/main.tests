@@ -14,6 +14,7 @@ import ./clients {
 }
 import ./model { Model }
 import ./sketch { Sketch, Step, points }
+import ./typing { Comma, Typed, written_param }
 
 with scenarios
 
@@ -706,5 +707,56 @@ test "a name that ends in a bare + is refused, so the S21 and the S21+ keep thei
     expect tablets.status() == 201 and tablets.json_at("coverage.models") == `["galaxy tab","z9"]`
     expect tablets.text_at("title") == "Tablets " and tablets.text_at("filename") == "a "
     for model in ["Galaxy+Tab", "GALAXY%20TAB"] { expect served(model, "eu") == "tablets" }
+  })
+}
+
+test "a list has just the names that were meant, or is refused if one of them is in doubt" (
+  first: Typed,
+  others: [Typed?; 2],
+  comma: Comma,
+  is_param_encoded: Bool,
+) {
+  typed = [first] + others.filter_map(name => name)
+  list = typed.map(name => name.written()).join(comma.written)
+  meant = typed.filter_map(name => name.meaning())
+  with_server(() => {
+    for field in ["models", "except_models", "regions", "except_regions"] {
+      conditions = "{written_param(field, is_param_encoded)}={list}"
+      report = editor().get("/reports/gaps?{conditions}")
+      uploaded = upload("a", conditions)
+      if meant.size < typed.size {
+        expect is_refused_for_a_plus(report, field) and is_refused_for_a_plus(uploaded, field)
+      } else {
+        expected = json.object().put(field, Set.of(meant).keys().sorted()).finish()
+        expect report.json_at("gaps") == "[{expected}]" and uploaded.json_at("coverage") == expected
+        expect remove(uploaded.text_at("id")).status() == 204
+      }
+
+      expect writer().get("/manuals").int_at("manuals.size") == 0
+    }
+  })
+}
+
+test "a customer gets the manual for the name that they meant, or is refused if it's in doubt" (
+  typed: Typed,
+  is_param_encoded: Bool,
+) {
+  with_server(() => {
+    _ = published("general", "")
+    for (field, other) in [("model", "region"), ("region", "model")] {
+      if typed.meaning() is some(name) {
+        _ = published(field, "{field}s={name.percent_encode()}&{other}s=x1")
+      }
+
+      asked = "{written_param(field, is_param_encoded)}={typed.written()}"
+      for route in ["/manual", "/manual/about"] {
+        reply = anonymous().get("{route}?{other}=x1&{asked}&made=2024-06-01&version=1")
+        if typed.meaning() is none {
+          expect is_refused_for_a_plus(reply, field)
+        } else {
+          expect (if route == "/manual" { reply.body } else { reply.text_at("title") }) == field
+        }
+      }
+    }
   })
 }
