@@ -15,8 +15,6 @@
   two published manuals could then tie.
 - **Is 1.05 the same version as 1.5?** It is here, since each part is a whole number. Firmware that's
   numbered in decimals, where 1.05 comes before 1.1, would get the wrong manuals.
-- **Should a model such as S21+ be safe to type into an address?** A bare + means a space there, so it's
-  read as S21. Refusing spaces around a name would catch that, but would also refuse `x1,+x2`.
 - **Will lists have thousands of names, or be nested a thousand deep?** The first can't be sent in a
   request, and the second is too slow to check (README.md has the figures). They would need conditions
   in a request's body, and a different search.
@@ -31,6 +29,7 @@
 5. A reported gap contains no covered device, and no uncovered device is left out of the report.
 6. A manual is reported as unreachable exactly when no request would get it.
 7. An upload that was acknowledged stays, byte for byte, until an editor removes it.
+8. A name that I typed with a plus at its end is never taken for the name without it.
 
 ## Other rules
 - Two manuals may partly overlap if more specific manuals cover all of the overlap.
@@ -39,6 +38,8 @@
 - A held upload covers nothing: it fills no gap, settles no overlap and conflicts with no later upload.
 - Models and regions ignore case and surrounding spaces, and are shown in lower case. They have 1 to
   100 characters, and no commas or invisible ones.
+- A bare `+` among the spaces at a name's end gets 400, whatever the library has. Any Unicode space
+  counts, such as a tab or a no-break space. A `+` that's all by itself is refused as an empty name.
 - A version has one to three numbers, each under 1,000,000. 2 is 2.0.0, 1.10 comes after 1.9, and a
   suffix such as -beta is refused.
 - A condition that's misspelled, empty, repeated or impossible to meet gets 400, as does an empty file.

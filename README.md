@@ -60,7 +60,11 @@ header. `/healthz` says whether the server is ready.
 | `version_from`, `version_before` | `2.10.1` |
 
 A condition that's left out allows anything. A range includes its `from`, but not its `before`.
-Percent-encode names as in any query: the model S21+ is `S21%2B`, and a bare `+` is a space.
+
+Percent-encode names as in any query: the model S21+ is `S21%2B`. On every route, a model or a region
+gets 400 if a bare `+` is among the spaces at its end, as in `models=S21+,S22`, since that could mean a
+plus or a space. Before a name or inside one, a bare `+` is a space. So `S21+5G` means "S21 5G", and the
+S21+5G has to be written `S21%2B5G`.
 
 The library holds 10,000 manuals of up to 256 MiB, and 100 GiB from each uploader. When it's full, a
 lookup takes about 5 ms, and a report or a change that touches every manual typically takes 0.2 s.
@@ -108,6 +112,8 @@ The proofs start once a request has been read, and stop before the reply is writ
 tested:
 - JSON, query strings and dates, and refusing what a route doesn't take
 - which spellings are the same name, and which of two versions is the later
+- that a name that ends in a bare `+` is refused. Drawn spellings of names are sent to each route that
+  takes them.
 - that each handler passes on the right values, including the tie in a reply, and that the report of
   conflicts has each held upload once in its pages. Drawn histories of requests are compared with a
   model that tries every device of a small world, and what the replies show is sent back.

@@ -58,7 +58,8 @@ pub CommaList is FromText {
 }
 
 // A condition that's left out allows anything. So an empty one is refused, and a route that takes
-// these calls `strict.refuse_unknown`, or a slip would send a manual to the wrong devices.
+// these calls `strict.refuse_unknown` and `strict.refuse_trailing_plus`, or a slip would send a
+// manual to the wrong devices.
 pub data Conditions {
   models: CommaList? = none,
   except_models: CommaList? = none,
@@ -86,10 +87,10 @@ pub spec fn Conditions.allow(self, device: DeviceView) -> Bool {
     and (if @version_before is some(before) { device.version.number < before.number })
 }
 
-pub const param_names: List<Text> = [
-  "models", "except_models", "regions", "except_regions",
-  "made_from", "made_before", "version_from", "version_before",
-]
+pub const list_params: List<Text> = ["models", "except_models", "regions", "except_regions"]
+
+pub const param_names: List<Text> =
+  list_params + ["made_from", "made_before", "version_from", "version_before"]
 
 fn names_allowed(only: CommaList?, except: CommaList?) -> Names? {
   claim every key: Text {

@@ -6,6 +6,7 @@ import server/verbs { Verbs }
 import ./conditions { DeviceView }
 import ./manuals
 import ./state { database, Document, State }
+import ./strict
 
 pub fn add_routes(edit router: http.Router<Text>) {
   router.stream("GET /manual", download)
@@ -23,6 +24,7 @@ pub fn document_in(state: State, asked: DeviceView) -> Document {
 }
 
 fn document_for(request: Request, asked: DeviceView) -> Document {
+  strict.refuse_trailing_plus(request, ["model", "region"])
   database.read(request, state => document_in(state, asked))
 }
 

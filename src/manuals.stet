@@ -98,6 +98,7 @@ fn upload(
   given: Conditions,
 ) {
   strict.refuse_unknown(request, conditions.param_names + ["title", "filename"])
+  strict.refuse_trailing_plus(request, conditions.list_params)
   coverage = Frozen.of(given.coverage())
   media_type = request.header("content-type") else "application/octet-stream"
   attachments.receive(

@@ -46,6 +46,7 @@ fn Gaps.of(state: State, scope: Coverage) -> Gaps {
 
 fn gaps(_: Editor, request: Request, given: Conditions) -> Gaps {
   strict.refuse_unknown(request, conditions.param_names)
+  strict.refuse_trailing_plus(request, conditions.list_params)
   scope = given.coverage()
   database.read(request, state => Gaps.of(state, scope))
 }
