@@ -1,23 +1,7 @@
 # Notes
 
 ## Open questions
-- **Which devices exist?** The spec has no product catalog, so every model, region, date and version
-  that a customer could ask about counts as a device. A tie holds an upload even if the example was
-  never sold, and editors narrow the report of gaps to what they did sell.
-- **What ends a hold?** The spec doesn't say. An editor does, by publishing the upload or deleting it.
-  Nothing is published just because its conflict went away.
-- **May a removal leave a tie?** The spec only speaks of uploads. Removing the manual that settles an
-  overlap would do the same harm, so it's refused, with an example device.
-- **Must an unannounced model stay secret from someone who guesses its name?** Customers don't sign in,
-  so anyone who asks about it gets its manual, once that's published.
-- **Should the Turkish İ and ı match i?** Case follows Unicode's default rules, so `TÜRKİYE` isn't
-  `Türkiye`, and gets a more general manual or none. Joining them would respell stored conditions, and
-  two published manuals could then tie.
-- **Is 1.05 the same version as 1.5?** It is here, since each part is a whole number. Firmware that's
-  numbered in decimals, where 1.05 comes before 1.1, would get the wrong manuals.
-- **Will lists have thousands of names, or be nested a thousand deep?** The first can't be sent in a
-  request, and the second is too slow to check (README.md has the figures). They would need conditions
-  in a request's body, and a different search.
+None.
 
 ## Rules that must always hold
 1. I get a manual that covers my device, and no published manual for it is more specific. If any
@@ -32,16 +16,23 @@
 8. A name that I typed with a plus at its end is never taken for the name without it.
 
 ## Other rules
+- Every model, region, date and version that a customer could ask about counts as a device. So a tie
+  holds an upload even if the example was never sold.
+- Only an editor ends a hold, by publishing the upload or deleting it. Nothing is published just because
+  its conflict went away.
+- A removal that would leave a tie is refused, with an example device.
+- A published manual is public, even to someone who guesses an unannounced model's name.
 - Two manuals may partly overlap if more specific manuals cover all of the overlap.
 - Two manuals with the same coverage tie, unless more specific ones cover all of it. Both are then
   published, and unreachable.
 - A held upload covers nothing: it fills no gap, settles no overlap and conflicts with no later upload.
 - Models and regions ignore case and surrounding spaces, and are shown in lower case. They have 1 to
-  100 characters, and no commas or invisible ones.
+  100 characters, and no commas or invisible ones. Case follows Unicode's default rules, so `TÜRKİYE`
+  isn't `Türkiye`.
 - A bare `+` among the spaces at a name's end gets 400, whatever the library has. Any Unicode space
   counts, such as a tab or a no-break space. A `+` that's all by itself is refused as an empty name.
-- A version has one to three numbers, each under 1,000,000. 2 is 2.0.0, 1.10 comes after 1.9, and a
-  suffix such as -beta is refused.
+- A version has one to three whole numbers, each under 1,000,000. 2 is 2.0.0, 1.10 comes after 1.9, and
+  1.05 is 1.5, which comes after 1.1. A suffix such as -beta is refused.
 - A condition that's misspelled, empty, repeated or impossible to meet gets 400, as does an empty file.
 - An upload, a publish or a removal gets 400 for a parameter that it doesn't take. The last two take no body.
 - Where an example device needs a model or a region that isn't listed, it's called "other", or else
@@ -52,6 +43,8 @@
   can't tell that an upload is held.
 - A gap, an overlap or an example that's sent back in a request means the same devices. But a request's
   head holds 32 KB, so one that lists thousands of names gets 414, and has to be split or narrowed.
+- Lists of thousands of names, and manuals nested a thousand deep, aren't expected. README.md gives the
+  limits.
 - An upload to a full library gets 409. A change that takes over 10 s to check gets 422. Neither is saved,
   though after a 422 the upload's file takes up disk space until the server is restarted.
 - A report that takes over 30 s gets 504. A manual whose file is missing or cut short on disk gets 503.

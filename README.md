@@ -66,9 +66,14 @@ gets 400 if a bare `+` is among the spaces at its end, as in `models=S21+,S22`, 
 plus or a space. Before a name or inside one, a bare `+` is a space. So `S21+5G` means "S21 5G", and the
 S21+5G has to be written `S21%2B5G`.
 
+Names ignore case by Unicode's default rules, so `TÜRKİYE` isn't `Türkiye`. Codes such as `tr` avoid
+that. Each part of a version is a whole number, so 1.05 is 1.5 and comes after 1.1. That doesn't suit
+firmware that's numbered in decimals.
+
 The library holds 10,000 manuals of up to 256 MiB, and 100 GiB from each uploader. When it's full, a
 lookup takes about 5 ms, and a report or a change that touches every manual typically takes 0.2 s.
 Thousands of manuals with unrelated conditions can leave megabytes of gaps, so narrow that report.
+A request's head holds 32 KB, so a list of thousands of names may get 414.
 Manuals that are nested hundreds deep, each with long lists of models and regions, are the slowest that
 we've found. With 800 of those a report takes 5 s. With 1,400 it takes 22 s, and a change that touches
 them all gets 422.

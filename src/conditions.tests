@@ -1,5 +1,6 @@
 expect Name.read(" X100 Pro ") == Name.read("x100 pro")
 expect Name.read("Cafe\u{301}") == Name.read("CAFÉ")
+expect Name.read("TÜRKİYE") != Name.read("Türkiye")
 expect Name.read(each("", " ", "a,b", "a\nb", "x\u{200B}100")) is none
 expect Name.read("é".repeat(100)) is not none and Name.read("é".repeat(101)) is none
 

@@ -46,4 +46,5 @@ test "versions are compared part by part, as numbers" {
 }
 
 expect Version.read("2") == Version.read("2.0.0")
+expect Version.read("1.05") == Version.read("1.5")
 expect Version.read(each("", "1.", "1..2", "1.2.3.4", "v1", "-1", "1.2-beta", "1.1000000")) is none
