@@ -10,17 +10,34 @@ None.
 3. No device ever has two equally good manuals.
 4. My upload is held only if it would cause such a tie, and the example device really has that tie.
    No customer is sent a held upload.
-5. A reported gap contains no covered device, and no uncovered device is left out of the report.
-6. A manual is reported as unreachable exactly when no request would get it.
+5. A reported gap contains no covered device, and no uncovered device that I asked about is left out.
+6. A manual is reported as unreachable exactly when no request would get it, or with `sold=true`, when
+   no sold device would.
 7. An upload that was acknowledged stays, byte for byte, until an editor removes it.
 8. A name that I typed with a plus at its end is never taken for the name without it.
+9. A sold device that has a manual never loses its last one, unless an editor allows that gap.
+10. A report with `sold=true` describes no unsold device as a gap, an overlap or an example, and misses
+    no problem that it should show.
+11. What's in the catalog never changes the answer that a customer gets.
 
 ## Other rules
 - Every model, region, date and version that a customer could ask about counts as a device. So a tie
-  holds an upload even if the example was never sold.
+  holds an upload or refuses a change even if no such device was sold. A tie's `sold` is true exactly
+  when some sold device would have a tie, and its example is then one of those.
+- A device is sold if any product in the catalog has it. A product's conditions are read as a manual's
+  are, but `models` is required. Products may overlap or repeat.
+- Changing the catalog never changes or publishes a manual, and is never refused because of one.
+- An upload's `unknown_models` only warns. It goes by the `coverage` in the reply, so a model that's in
+  both `models` and `except_models` isn't named. A product has only the models in its own `coverage`.
 - Only an editor ends a hold, by publishing the upload or deleting it. Nothing is published just because
   its conflict went away.
 - A removal that would leave a tie is refused, with an example device.
+- A removal or a replacement that would take a sold device's last manual gets 409 `would_uncover`, with
+  one such device, unless it has `allow_gap=true`. A tie is reported first, and is never allowed.
+- `allow_gap=true` allows every gap that its one request makes. It's accepted where there's none.
+- With `sold=true`, every held upload is still listed. One with no conflicts may yet be refused, for a
+  tie on an unsold device.
+- `sold` and `allow_gap` get 400 for any value but `true`, including `false` and an empty one.
 - A published manual is public, even to someone who guesses an unannounced model's name.
 - Two manuals may partly overlap if more specific manuals cover all of the overlap.
 - Two manuals with the same coverage tie, unless more specific ones cover all of it. Both are then
@@ -34,17 +51,19 @@ None.
 - A version has one to three whole numbers, each under 1,000,000. 2 is 2.0.0, 1.10 comes after 1.9, and
   1.05 is 1.5, which comes after 1.1. A suffix such as -beta is refused.
 - A condition that's misspelled, empty, repeated or impossible to meet gets 400, as does an empty file.
-- An upload, a publish or a removal gets 400 for a parameter that it doesn't take. The last two take no body.
+- A report, or a change to the library or the catalog, gets 400 for a parameter that it doesn't take.
+  Of the changes, only an upload takes a body.
 - Where an example device needs a model or a region that isn't listed, it's called "other", or else
   "other-2" and so on.
 - A manual's file and conditions never change. Removing or replacing it deletes the file for good.
 - Files are sent as downloads, and HTML and scripts are sent as plain text.
 - Customers aren't shown a manual's coverage, which may name models that haven't been announced, and
-  can't tell that an upload is held.
+  can't tell that an upload is held or what's in the catalog. An unsold device still gets its manual.
 - A gap, an overlap or an example that's sent back in a request means the same devices. But a request's
   head holds 32 KB, so one that lists thousands of names gets 414, and has to be split or narrowed.
 - Lists of thousands of names, and manuals nested a thousand deep, aren't expected. README.md gives the
   limits.
 - An upload to a full library gets 409. A change that takes over 10 s to check gets 422. Neither is saved,
   though after a 422 the upload's file takes up disk space until the server is restarted.
+- The catalog holds 2,000 products, counting repeats, and the next gets 409.
 - A report that takes over 30 s gets 504. A manual whose file is missing or cut short on disk gets 503.
