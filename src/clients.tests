@@ -23,6 +23,10 @@ pub fn replace_manual(old_id: Str, new_id: Str) -> Reply {
   editor().post("/manuals/{new_id}/publish?replaces={old_id}", "")
 }
 
+pub fn add_product(conditions: Str) -> Reply { editor().post("/products?{conditions}", "") }
+
+pub fn remove_product(id: Str) -> Reply { editor().delete("/products/{id}") }
+
 pub fn gaps(scope: Str) -> Text { editor().get("/reports/gaps?{scope}").json_at("gaps") }
 
 // Writes conditions or a device from a reply as a query, with each field under its own name.

@@ -11,6 +11,7 @@ import ./access
 import ./lookup
 import ./manuals
 import ./privacy
+import ./products
 import ./reports
 import ./state { database }
 
@@ -19,6 +20,7 @@ const max_bytes_per_writer = 100 << 30
 fn add_routes(edit router: http.Router<Text>, max_check_time: http.CpuTime) {
   lookup.add_routes(edit router)
   manuals.add_routes(edit router, max_check_time)
+  products.add_routes(edit router)
   reports.add_routes(edit router)
   router.health("/healthz", () => true)
 }

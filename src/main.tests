@@ -9,8 +9,8 @@ import server/scenarios {
 }
 import server/two_worlds
 import ./clients {
-  editor, gaps, publish, query_at, query_of, remove, replace_manual, signed_in, title_for, upload,
-  writer,
+  add_product, editor, gaps, publish, query_at, query_of, remove, remove_product, replace_manual,
+  signed_in, title_for, upload, writer,
 }
 import ./model { Model }
 import ./sketch { Sketch, Step, points }
@@ -73,9 +73,13 @@ test "a condition that's misspelled, empty, repeated or impossible is refused" {
     ] {
       reply = upload("a", conditions)
       expect reply.status() == 400 and reply.text_at("field") == field
+
+      refused = add_product(if field == "models" { conditions } else { "models=x1&{conditions}" })
+      expect refused.status() == 400 and refused.text_at("field") == field
     }
 
     expect writer().get("/manuals").int_at("manuals.size") == 0
+    expect writer().get("/products").int_at("products.size") == 0
   })
 }
 
@@ -458,6 +462,8 @@ fn use_every_route(model: Str) -> Customer {
   _ = replace_manual(first, held("second", "models={model}"))
   _ = remove(held("third", "models={model}"))
   _ = held("fourth", "models={model}&version_from=1")
+  _ = sold("models={model}&regions=eu,us&made_from=2023-01-01")
+  _ = remove_product(sold("models={model}"))
   _ = served(model, "eu")
   Customer { people: [editor(), writer()] }
 }
@@ -724,12 +730,21 @@ test "a list has just the names that were meant, or is refused if one of them is
       conditions = "{written_param(field, is_param_encoded)}={list}"
       report = editor().get("/reports/gaps?{conditions}")
       uploaded = upload("a", conditions)
+      product = add_product(if field == "models" { conditions } else { "models=x1&{conditions}" })
       if meant.size < typed.size {
         expect is_refused_for_a_plus(report, field) and is_refused_for_a_plus(uploaded, field)
+        expect is_refused_for_a_plus(product, field)
       } else {
         expected = json.object().put(field, Set.of(meant).keys().sorted()).finish()
         expect report.json_at("gaps") == "[{expected}]" and uploaded.json_at("coverage") == expected
         expect remove(uploaded.text_at("id")).status() == 204
+        if field == "except_models" {
+          expect product.json_at("coverage") == `{"models":["x1"]}`
+        } else {
+          expect product.json_at("coverage.{field}") == uploaded.json_at("coverage.{field}")
+        }
+
+        expect remove_product(product.text_at("id")).status() == 204
       }
 
       expect writer().get("/manuals").int_at("manuals.size") == 0
@@ -758,5 +773,93 @@ test "a customer gets the manual for the name that they meant, or is refused if 
         }
       }
     }
+  })
+}
+
+// Adds a product, and returns its id.
+fn sold(conditions: Str) -> Text {
+  reply = add_product(conditions)
+  expect reply.status() == 201
+  reply.text_at("id")
+}
+
+fn product_ids(page: Reply) -> List<Text> {
+  json.parse(page.body).at("products").list(product => product.at("id").text())
+}
+
+test "editors keep the catalog, writers can read it, and it survives a power loss" {
+  with_server(() => {
+    expect writer().get("/products").body == `{"products":[]}`
+    conditions = "models=TV43,tv55&regions=de,us&made_from=2023-01-01"
+    coverage = `{"models":["tv43","tv55"],"regions":["de","us"],"made_from":"2023-01-01"}`
+    added = add_product(conditions)
+    expect added.status() == 201 and added.json_at("coverage") == coverage
+    (first, repeat) = (added.text_at("id"), sold(conditions))
+
+    for (method, path) in [("POST", "/products?{conditions}"), ("DELETE", "/products/{first}")] {
+      expect anonymous().call(method, path, "").status() == 401
+      expect writer().call(method, path, "").status() == 403
+    }
+
+    power_loss()
+    start([])
+    expect anonymous().get("/products").status() == 401
+    expect product_ids(writer().get("/products")) == [first, repeat]
+    expect writer().get("/products").json_at("products.0") == added.body
+
+    expect remove_product(first).status() == 204 and remove_product(first).status() == 404
+    expect product_ids(writer().get("/products")) == [repeat]
+  })
+}
+
+test "a product needs models, and the catalog's changes ignore no part of a request" {
+  with_server(() => {
+    for conditions in ["", "regions=de", "except_models=tv43", "models=tv55+"] {
+      reply = add_product(conditions)
+      expect reply.status() == 400 and reply.text_at("field") == "models"
+    }
+
+    id = sold("models=tv55")
+    for (method, path) in [("POST", "/products?models=tv43&"), ("DELETE", "/products/{id}?")] {
+      expect editor().call(method, "{path}title=a", "").text_at("field") == "title"
+      expect editor().call(method, path, "regions=de", :form).status() == 400
+    }
+
+    expect product_ids(writer().get("/products")) == [id]
+  })
+}
+
+test "products are listed in pages, oldest first" {
+  with_server(() => {
+    ids = ["x1", "x2", "x3"].map(model => sold("models={model}"))
+    first = writer().get("/products?limit=2")
+    last = writer().get("/products?limit=2&from={first.text_at("next")}")
+    expect product_ids(first) == ids[..2] and product_ids(last) == ids[2..]
+    expect not last.contains(`"next"`)
+  })
+}
+
+test "whatever fails, an acknowledged product is kept, and a retry doesn't add it twice" {
+  with_server(() => {
+    client = editor().with_header("idempotency-key", "once")
+    reply = simulate(() => client.post("/products?models=x1", ""))
+    id = client.post("/products?models=x1", "").text_at("id")
+    power_loss()
+    start([])
+
+    if reply.end is :status(201) { expect reply.text_at("id") == id }
+    expect product_ids(writer().get("/products")) == [id]
+  })
+}
+
+test "a customer can't tell what's in the catalog" {
+  two_worlds.run(with_server, worlds => {
+    _ = published("family", "models=x1,x2")
+    _ = worlds.secretly(
+      owner: editor(),
+      outsiders: [anonymous()],
+      () => add_product("models=x1,unannounced&regions=eu"),
+    )
+    ask_as_a_customer(edit worlds, ["x1", "x2", "x3", "unannounced"])
   })
 }

@@ -25,6 +25,15 @@ pub fn held_uploads_change_no_answer(a: State, b: State, asked: DeviceView) -> P
   )
 }
 
+// The libraries have the same manuals, and any catalogs at all.
+pub fn the_catalog_changes_no_answer(a: State, b: State, asked: DeviceView) -> ProofOnly<Bool>
+    fails nothing {
+  claim result
+
+  (first, second) = (answer(a, asked), answer(b, asked))
+  proof_only(identical(first, second) or not identical(a.manuals, b.manuals))
+}
+
 // The same document is best for the device in both libraries, or neither covers it. What else that
 // manual covers may differ, as may all the other manuals.
 pub fn coverage_changes_no_answer(a: State, b: State, asked: DeviceView) -> ProofOnly<Bool>

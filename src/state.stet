@@ -1,4 +1,4 @@
-// The stored manuals, and the rules that every change to them follows.
+// The stored manuals and products, and the rules that every change to them follows.
 import error
 import server/attachments
 import server/saved_state { Tx }
@@ -9,6 +9,7 @@ import ./ranking { Listing }
 import ./ties { Tie }
 
 pub const max_manuals = 10_000
+pub const max_products = 2_000
 
 pub type Label = Text
   where not it.is_blank() and it.char_count() <= 200, "must have 1 to 200 characters"
@@ -29,7 +30,14 @@ pub data Manual { status: Status, coverage: Frozen<Coverage>, document: Frozen<D
 
 pub fn Manual.listing(self, id: Str) -> Listing { Listing { id, coverage: @coverage } }
 
-pub type State { pub readonly manuals: store.Table<Text, Manual> = store.Table() }
+// Some devices that were really sold.
+pub data Product { coverage: Frozen<Coverage> }
+
+pub type State {
+  pub readonly manuals: store.Table<Text, Manual> = store.Table(),
+  pub readonly products: store.Table<Text, Product> = store.Table(),
+}
+
 pub State is store.Tables
 
 // An empty library, for other modules' tests.
@@ -244,11 +252,30 @@ pub fn State.remove(edit self, id: Str) -> Tie? {
   none
 }
 
+pub fn State.add_product(edit self, id: Str, product: Product) {
+  // The product is stored under a new id, and nothing else changes.
+  claim (old self).products.row(id) is none and @products.row(id) == product
+  claim @products.differs_only_at((old self).products, id)
+  claim identical(@manuals, (old self).manuals)
+
+  @products.insert(id, product)
+}
+
+pub fn State.remove_product(edit self, id: Str) {
+  // It's refused only if there's no such product. That one is gone, and nothing else changes.
+  claim succeeds == ((old self).products.row(id) is not none)
+  claim @products.row(id) is none and @products.differs_only_at((old self).products, id)
+  claim identical(@manuals, (old self).manuals)
+
+  _ = error.found(@products.get(id))
+  @products.remove(id)
+}
+
 pub State is saved_state.Stored {
   keeps_files = true
 
   fn rules(before: State, after: State, edit tx: Tx) {
-    State { manuals } = after  // A new table won't compile until it's listed here.
+    State { manuals, products } = after  // A new table won't compile until it's listed here.
 
     // No route leaves a device with two equally good manuals.
     if not tx.skips_proof {
@@ -271,6 +298,17 @@ pub State is saved_state.Stored {
       "the library stays within its quota",
       manuals.size() <= max_manuals,
       message: "The library is full. An editor has to remove a manual first.",
+    )
+
+    catalog_by_editor =
+      products.all_changes(before.products, (_, _, _) => tx.role >= access.editor_role)
+    kept_catalog = tx.keeps_rule("only an editor can change the catalog", catalog_by_editor)
+    proved require kept_catalog
+
+    tx.guard_rule(
+      "the catalog stays within its quota",
+      products.size() <= max_products,
+      message: "The catalog is full. An editor has to remove a product first.",
     )
   }
 }

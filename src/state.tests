@@ -11,6 +11,10 @@ fn document() -> Document {
   }
 }
 
+fn product() -> Product {
+  Product { coverage: Frozen.of(Sketch { models: 1 }.coverage()) }
+}
+
 // Moves the model on to `wanted`, unless that has a tie, and checks that the program agreed.
 fn follow(edit published: List<Int>, wanted: [Int], uploads: [Sketch], tie: Tie?) {
   library = wanted.map(id => uploads[id])
@@ -67,6 +71,7 @@ test "any history of changes goes as the model says" (steps: [Step; 16]) {
 fn is_allowed(role: Int, make_edit: fn(edit State)) -> Bool {
   var before = State {}
   add_held(edit before, 0)
+  before.add_product("0", product())
   var after = copy before, tx = saved_state.fake_tx("someone", Moment.epoch(), role)
   make_edit(edit after)
   saved_state.run_rules(before, after, edit tx)
@@ -107,4 +112,18 @@ test "not even an editor can change a manual's file or conditions" {
 test "the library holds at most 10,000 manuals" {
   expect is_allowed(0, state => for id in 1..10_000 { add_held(edit state, id) })
   expect not is_allowed(0, state => for id in 1..10_001 { add_held(edit state, id) })
+}
+
+test "only an editor can change the catalog" {
+  role = each(0, access.editor_role)
+  is_editor = role == access.editor_role
+  expect is_allowed(role, state => state.add_product("1", product())) == is_editor
+  expect is_allowed(role, state => state.remove_product("0")) == is_editor
+}
+
+test "the catalog holds at most 2,000 products" {
+  count = each(2_000, 2_001)
+  expect is_allowed(access.editor_role, state => {
+    for id in 1..count { state.add_product("{id}", product()) }
+  }) == (count == 2_000)
 }
