@@ -863,3 +863,23 @@ test "a customer can't tell what's in the catalog" {
     ask_as_a_customer(edit worlds, ["x1", "x2", "x3", "unannounced"])
   })
 }
+
+fn has_no_warning(reply: Reply) -> Bool { not reply.contains("unknown_models") }
+
+test "an upload is warned of the models that no product has, unless the catalog is empty" {
+  with_server(() => {
+    expect has_no_warning(upload("early", "models=z9"))
+    _ = sold("models=tv43,tv55,tv65&except_models=tv65&regions=de")
+    _ = sold("models=radio")
+    expect has_no_warning(upload("known", "models=TV43,radio,z8&except_models=z8&regions=jp"))
+
+    typo = upload("typo", "models=tv65,TV-55,tv55")
+    expect typo.status() == 201 and typo.json_at("unknown_models") == `["tv-55","tv65"]`
+    expect served("tv-55", "de") == "typo"
+    expect has_no_warning(writer().get("/manuals/{typo.text_at("id")}"))
+
+    others = upload("others", "except_models=tv-43,tv55")
+    expect others.status() == 202 and others.json_at("unknown_models") == `["tv-43"]`
+    expect has_no_warning(upload("general", ""))
+  })
+}

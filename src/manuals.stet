@@ -38,7 +38,8 @@ fn TieView.of(tie: Tie) -> TieView {
 data ManualView is Json {
   id: Text,
   status: Status,
-  tie: TieView? = none,  // Why an upload has just been held.
+  tie: TieView? = none,                // Why an upload has just been held.
+  unknown_models: List<Text>? = none,  // A warning that comes with an upload's reply.
   title: Text,
   coverage: CoverageView,
   filename: Text,
@@ -125,7 +126,10 @@ fn upload(
       }
 
       tie = state.add(Listing { id, coverage }, document)
-      view = ManualView.of(id, state.manuals.get(id) else panic("it has just been added"))
+      var view = ManualView.of(id, state.manuals.get(id) else panic("it has just been added"))
+      unknown_models = state.catalog().unknown_models(coverage.value)
+      if not unknown_models.is_empty() { view.unknown_models = unknown_models }
+
       found = tie else return http.json_of(201, view)
       http.json_of(202, ManualView { ..view, tie: TieView.of(found) })
     },

@@ -4,6 +4,7 @@ import server/attachments
 import server/saved_state { Tx }
 import server/store
 import ./access
+import ./catalog { Catalog }
 import ./coverage { Coverage, Device }
 import ./ranking { Listing }
 import ./ties { Tie }
@@ -81,6 +82,12 @@ pub spec fn State.sends(self, document: Document, device: Device) -> Bool {
   }
 }
 
+pub spec fn State.sells(self, device: Device) -> Bool {
+  any id: Text {
+    @products.row(id) is some(product) and product.coverage.holds(device)
+  }
+}
+
 pub spec fn State.status_of(self, id: Str) -> Status? { @manuals.row(id)?.status }
 
 // The manuals that customers would be sent if `added` were published and `removed` were gone.
@@ -123,6 +130,12 @@ pub fn State.published(self) -> List<Listing> {
   }
 
   library
+}
+
+pub fn State.catalog(self) -> Catalog {
+  claim every device: Device { result.holds(device) == @sells(device) }
+
+  Catalog { products: @products.all().values().map(product => product.coverage) }
 }
 
 pub fn State.manual_for(self, device: Device) -> Manual? {
