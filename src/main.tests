@@ -883,3 +883,14 @@ test "an upload is warned of the models that no product has, unless the catalog 
     expect has_no_warning(upload("general", ""))
   })
 }
+
+test "a report refuses a parameter that it doesn't take" {
+  with_server(() => {
+    for (report, foreign) in [("gaps", "limit"), ("conflicts", "models"), ("unreachable", "from")] {
+      for name in ["sould", foreign] {
+        reply = editor().get("/reports/{report}?{name}=true")
+        expect reply.status() == 400 and reply.text_at("field") == name
+      }
+    }
+  })
+}

@@ -121,6 +121,7 @@ fn HeldPage.of(state: State, paging: Paging, max_effort: Int = max_page_effort) 
 }
 
 fn conflicts(_: Editor, request: Request, paging: Paging) -> HeldPage {
+  strict.refuse_unknown(request, ["from", "limit"])
   database.read(request, state => HeldPage.of(state, paging))
 }
 
@@ -178,5 +179,6 @@ fn Unreachable.of(state: State) -> Unreachable {
 }
 
 fn unreachable(_: Editor, request: Request) -> Unreachable {
+  strict.refuse_unknown(request, [])
   database.read(request, state => Unreachable.of(state))
 }
