@@ -2,7 +2,6 @@
 // only decides how long it takes and how many pieces it ends with.
 import ./coverage { Coverage, Device, Span, lies_inside, share_a_device }
 import ./names { Names }
-import ./ranking { Listing }
 
 type Cut = models(Names) | regions(Names) | made(Int) | version(Int)
 
@@ -12,8 +11,8 @@ pub spec fn are_halves(a: Coverage, b: Coverage, whole: Coverage) -> Bool {
 }
 
 // The manual covers some of the area's devices, but not all.
-pub spec fn crosses(manual: Listing, area: Coverage) -> Bool {
-  share_a_device(manual.coverage.value, area) and not lies_inside(area, manual.coverage.value)
+pub spec fn crosses(manual: Coverage, area: Coverage) -> Bool {
+  share_a_device(manual, area) and not lies_inside(area, manual)
 }
 
 fn split_names(whole: Names, by: Names) -> (Names, Names)? {
@@ -71,9 +70,9 @@ fn edges_of(manual: Coverage) -> List<Cut> {
   ]
 }
 
-proof fn an_edge_divides(manual: Listing, area: Coverage) {
+proof fn an_edge_divides(manual: Coverage, area: Coverage) {
   require crosses(manual, area)
-  claim any cut in edges_of(manual.coverage.value) { divides(cut, area) }
+  claim any cut in edges_of(manual) { divides(cut, area) }
 }
 
 // The names that about half of the manuals list. Those that one manual is the first to list stay
@@ -97,14 +96,12 @@ fn half_of_names(area: Names, conditions: [Names]) -> Names {
 
 const sample_size = 16
 
-fn sample_of(manuals: [Listing]) -> List<read Coverage> {
+fn sample_of(manuals: [Frozen<Coverage>]) -> List<read Coverage> {
   claim result.size <= sample_size
 
   var sample = List<read Coverage>()
   count = min(manuals.size, sample_size)
-  for at in 0..count {
-    sample.push(manuals[at * manuals.size / count].coverage.value)
-  }
+  for at in 0..count { sample.push(manuals[at * manuals.size / count].value) }
 
   sample
 }
@@ -118,20 +115,20 @@ fn work_after(halves: (Coverage, Coverage), sample: [read Coverage]) -> Int {
 }
 
 // Cuts an area in two, given the manuals that cover some of it but not all.
-pub fn halve(area: Coverage, crossing: [Listing]) -> (Coverage, Coverage) {
+pub fn halve(area: Coverage, crossing: [Frozen<Coverage>]) -> (Coverage, Coverage) {
   require not crossing.is_empty()
-  proved require every manual in crossing { crosses(manual, area) }
+  proved require every manual in crossing { crosses(manual.value, area) }
   claim are_halves(result.0, result.1, area)
   claim never panics
 
   // A manual for all of the area's models would be on both sides of every cut between models, and
   // be surveyed again for each. So the edges of those are used first.
-  general = crossing.filter(manual => area.models.is_inside(manual.coverage.models))
+  general = crossing.filter(manual => area.models.is_inside(manual.models))
   guide = if general.is_empty() { crossing[crossing.size / 2] } else { general[general.size / 2] }
 
-  proof an_edge_divides(guide, area)
+  proof an_edge_divides(guide.value, area)
   sample = sample_of(crossing)
-  var best = edges_of(guide.coverage.value)
+  var best = edges_of(guide.value)
       .filter_map(cut => split(area, cut))
       .min_by(halves => work_after(halves, sample))
     else panic("a manual that covers part of an area has an edge inside it")
@@ -141,10 +138,10 @@ pub fn halve(area: Coverage, crossing: [Listing]) -> (Coverage, Coverage) {
 
   // If each manual has models of its own, cuts along edges only peel off one manual at a time.
   var others: List<Cut> = [
-    :regions(half_of_names(area.regions, crossing.map(manual => manual.coverage.regions))),
+    :regions(half_of_names(area.regions, crossing.map(manual => manual.regions))),
   ]
   if general.is_empty() {
-    others.push(:models(half_of_names(area.models, crossing.map(manual => manual.coverage.models))))
+    others.push(:models(half_of_names(area.models, crossing.map(manual => manual.models))))
   }
 
   for cut in others {

@@ -50,7 +50,7 @@ spec fn are_rivals_for(area: Coverage, manuals: [Listing]) -> Bool {
 // Returns the best of the candidates that cover the whole patch, and those that cover part of it.
 fn Patch.narrow(self) -> (List<Listing>, List<Listing>) {
   claim are_rivals_for(@area, result.0)
-  claim every manual in result.1 { cuts.crosses(manual, @area) }
+  claim every manual in result.1 { cuts.crosses(manual.coverage.value, @area) }
   claim suffice_in(@area, result.1 + result.0, @candidates)
 
   var covering = List<Listing>(), crossing = List<Listing>()
@@ -59,7 +59,10 @@ fn Patch.narrow(self) -> (List<Listing>, List<Listing>) {
       @candidates.has(kept) and lies_inside(@area, kept.coverage.value)
     }
 
-    invariant every kept in crossing { @candidates.has(kept) and cuts.crosses(kept, @area) }
+    invariant every kept in crossing {
+      @candidates.has(kept) and cuts.crosses(kept.coverage.value, @area)
+    }
+
     invariant every seen in @candidates[..at] {
       covering.has(seen)
         or crossing.has(seen)
@@ -104,7 +107,7 @@ pub fn cells(library: [Listing], area: Coverage) -> List<Cell> {
       proof rivals_are_best(cell, library)
       done.push(cell)
     } else {
-      (a, b) = cuts.halve(patch.area, crossing)
+      (a, b) = cuts.halve(patch.area, crossing.map(manual => manual.coverage))
       candidates = crossing + best
       waiting.push(Patch { area: b, candidates })
       waiting.push(Patch { area: a, candidates })
