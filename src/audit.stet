@@ -1,11 +1,17 @@
 // What editors need to know about the library as a whole.
+import ./catalog { Catalog }
 import ./coverage { Coverage, Device }
 import ./merging
 import ./ranking { Listing, is_best }
 import ./survey { Cell }
 
-// The devices in `scope` that no manual covers.
-pub fn gaps(library: [Listing], scope: Coverage) -> List<Coverage> {
+// The devices in `scope` that no manual covers. Like the other audits, it counts only those that
+// are `among` a catalog's.
+pub fn gaps(
+  library: [Listing],
+  scope: Coverage,
+  among: Catalog = catalog.of_everything(),
+) -> List<Coverage> {
   // No gap contains a covered device.
   claim every gap in result {
     every manual in library {
@@ -16,10 +22,12 @@ pub fn gaps(library: [Listing], scope: Coverage) -> List<Coverage> {
   // The gaps are all of the uncovered devices in the scope, and no others.
   claim every device: Device {
     merging.hold(result, device)
-      == (scope.holds(device) and not any manual in library { manual.coverage.holds(device) })
+      == (scope.holds(device)
+        and among.holds(device)
+        and not any manual in library { manual.coverage.holds(device) })
   }
 
-  uncovered = survey.cells(library, scope).filter(cell => cell.best.is_empty())
+  uncovered = survey.cells(library, scope, among, :gaps).filter(cell => cell.best.is_empty())
   merging.merge(uncovered.map(cell => cell.area))
 }
 

@@ -1,4 +1,4 @@
-import ./sketch { Sketch, best_at, ids, listings, points }
+import ./sketch { Sketch, Slot, best_at, catalog_of, ids, is_sold, listings, points }
 
 test "an uncovered device is in one gap, and any other is in none" (
   sketches: [Sketch; 5],
@@ -20,18 +20,40 @@ test "models that lack the same thing share one gap" {
   expect gaps(library, coverage.everything()) == [Sketch { models: 3, made: :start }.coverage()]
 }
 
-test "no two gaps could be written as one" (sketches: [Sketch; 5]) {
-  found = gaps(listings(sketches), coverage.everything())
+fn extent(slots: [Slot]) -> Int {
+  (some(first), some(last)) = (slots.min(), slots.max()) else panic("no gap is empty")
+  last - first + 1
+}
+
+fn expect_none_could_be_joined(found: [Coverage]) {
   for at, a in found {
     for b in found[..at] {
       both = points.filter(point => a.has(point.device()) or b.has(point.device()))
       (days, versions) = (both.map(point => point.made), both.map(point => point.version))
       enclosing = Set.of(both.map(point => point.model)).size
-        * Set.of(both.map(point => point.region)).size * ((try days.max()) - (try days.min()) + 1)
-        * ((try versions.max()) - (try versions.min()) + 1)
+        * Set.of(both.map(point => point.region)).size * extent(days) * extent(versions)
       expect both.size < enclosing
     }
   }
+}
+
+test "no two gaps could be written as one" (sketches: [Sketch; 5]) {
+  expect_none_could_be_joined(gaps(listings(sketches), coverage.everything()))
+}
+
+test "the gaps among sold devices have each uncovered one once, and can't be joined" (
+  sketches: [Sketch; 3],
+  products: [Sketch; 5],
+  scope: Sketch,
+) {
+  found = gaps(listings(sketches), scope.coverage(), catalog_of(products))
+  for point in points {
+    is_missing =
+      scope.covers(point) and is_sold(products, point) and best_at(sketches, point).is_empty()
+    expect found.count(gap => gap.has(point.device())) == if is_missing { 1 } else { 0 }
+  }
+
+  expect_none_could_be_joined(found)
 }
 
 test "the unreachable manuals are those that are best for no device" (sketches: [Sketch; 8]) {

@@ -1,11 +1,39 @@
 // The devices that were really sold.
-import ./coverage { Coverage, Device }
+import ./coverage { Coverage, Device, lies_inside, share_a_device }
 
 // The products may overlap or repeat.
 pub data Catalog { products: List<Frozen<Coverage>> }
 
 pub spec fn Catalog.holds(self, device: Device) -> Bool {
   any product in @products { product.holds(device) }
+}
+
+// Stands in for the catalog where every device counts, whether or not it was sold.
+pub fn of_everything() -> Catalog {
+  claim every device: Device { result.holds(device) }
+
+  Catalog { products: [Frozen.of(coverage.everything())] }
+}
+
+// Keeps the products that have some of the area's devices, or just one if that has them all.
+pub fn Catalog.near(self, area: Coverage) -> Catalog {
+  claim every device: Device {
+    if area.holds(device) { result.holds(device) == @holds(device) }
+  }
+
+  claim every product in result.products {
+    share_a_device(product.value, area)
+      and (result.products.size == 1 or not lies_inside(area, product.value))
+  }
+
+  var products = List<Frozen<Coverage>>()
+  for product in @products {
+    if not product.overlaps(area) { continue }
+    if area.is_inside(product.value) { return Catalog { products: [product] } }
+    products.push(product)
+  }
+
+  Catalog { products }
 }
 
 // The models that a manual names and that no product has, which may have been mistyped.

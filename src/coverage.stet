@@ -15,6 +15,12 @@ pub fn Span.has(self, point: Int) -> Bool { @from <= point < @before }
 fn Span.overlaps(self, other: Span) -> Bool { @from < other.before and other.from < @before }
 fn Span.is_inside(self, other: Span) -> Bool { other.from <= @from and @before <= other.before }
 
+fn Span.intersection(self, other: Span) -> Span {
+  require @overlaps(other)
+
+  Span { from: max(@from, other.from), before: min(@before, other.before) }
+}
+
 // The devices that meet all four conditions. There's always at least one.
 pub data Coverage { models: Names, regions: Names, made: Span, versions: Span }
   where not models.is_empty()
@@ -81,6 +87,20 @@ pub fn Coverage.overlaps(self, other: Coverage) -> Bool {
     and @versions.overlaps(other.versions)
     and @models.overlaps(other.models)
     and @regions.overlaps(other.regions)
+}
+
+pub fn Coverage.intersection(self, other: Coverage) -> Coverage {
+  proved require share_a_device(self, other)
+  claim every device: Device {
+    result.holds(device) == (@holds(device) and other.holds(device))
+  }
+
+  Coverage {
+    models: @models.intersection(other.models),
+    regions: @regions.intersection(other.regions),
+    made: @made.intersection(other.made),
+    versions: @versions.intersection(other.versions),
+  }
 }
 
 pub fn Coverage.is_inside(self, other: Coverage) -> Bool {

@@ -894,3 +894,36 @@ test "a report refuses a parameter that it doesn't take" {
     }
   })
 }
+
+// The ticket's products P and Q, which overlap.
+fn sell_televisions() -> (Text, Text) {
+  (
+    sold("models=TV43,tv55&regions=de,us&made_from=2023-01-01"),
+    sold("models=tv55&regions=de,jp&made_from=2024-01-01"),
+  )
+}
+
+test "with sold=true, the gaps are just the sold devices that have no manual" {
+  with_server(() => {
+    expect gaps("sold=true") == "[]"
+    _ = sell_televisions()
+    expect gaps("") == `[{}]`
+    expect gaps("sold=true&regions=de")
+      == `[{"models":["tv43","tv55"],"regions":["de"],"made_from":"2023-01-01"}]`
+
+    _ = published("base", "models=tv43,tv55&regions=de,uk,us")
+    expect gaps("sold=true") == `[{"models":["tv55"],"regions":["jp"],"made_from":"2024-01-01"}]`
+    expect gaps("sold=true&regions=de") == "[]"
+  })
+}
+
+test "`sold` takes no value but true" {
+  with_server(() => {
+    for report in ["gaps"] {
+      for value in ["=yes", "=false", "=1", "=TRUE", "=true+", "=", "", "=true&sold=true"] {
+        reply = editor().get("/reports/{report}?sold{value}")
+        expect reply.status() == 400 and reply.text_at("field") == "sold"
+      }
+    }
+  })
+}

@@ -4,6 +4,7 @@ import server/http { Request }
 import server/verbs { Verbs }
 import ./access { Editor }
 import ./audit
+import ./catalog { Catalog }
 import ./conditions { Conditions, CoverageView, DeviceView }
 import ./coverage { Coverage, Device }
 import ./manuals { Paging }
@@ -17,6 +18,20 @@ pub fn add_routes(edit router: http.Router<Text>) {
   router.read("GET /reports/gaps", gaps)
   router.read("GET /reports/conflicts", conflicts)
   router.read("GET /reports/unreachable", unreachable)
+}
+
+// Which devices a report is about.
+data Filter { sold: strict.Yes? = none }
+Filter is http.Query { null_is_none = false }
+
+spec fn Filter.counts(self, state: State, device: Device) -> Bool {
+  @sold is none or state.sells(device)
+}
+
+fn Filter.devices(self, state: State) -> Catalog {
+  claim every device: Device { result.holds(device) == @counts(state, device) }
+
+  if @sold is none { catalog.of_everything() } else { state.catalog() }
 }
 
 // One of the views, if it were sent back as conditions, would allow the device.
@@ -34,21 +49,23 @@ fn views_of(areas: [Coverage]) -> List<CoverageView> {
 
 data Gaps is Json { gaps: List<CoverageView> }
 
-fn Gaps.of(state: State, scope: Coverage) -> Gaps {
-  // A device in the scope is in a gap exactly when no published manual covers it.
+fn Gaps.of(state: State, scope: Coverage, filter: Filter) -> Gaps {
+  // A device is in a gap exactly when it was asked about and no published manual covers it.
   claim every asked: DeviceView {
     describe(result.gaps, asked)
-      == (scope.holds(asked.device()) and not state.covers(asked.device()))
+      == (scope.holds(asked.device())
+        and filter.counts(state, asked.device())
+        and not state.covers(asked.device()))
   }
 
-  Gaps { gaps: views_of(audit.gaps(state.published(), scope)) }
+  Gaps { gaps: views_of(audit.gaps(state.published(), scope, filter.devices(state))) }
 }
 
-fn gaps(_: Editor, request: Request, given: Conditions) -> Gaps {
-  strict.refuse_unknown(request, conditions.param_names)
+fn gaps(_: Editor, request: Request, given: Conditions, filter: Filter) -> Gaps {
+  strict.refuse_unknown(request, conditions.param_names + ["sold"])
   strict.refuse_trailing_plus(request, conditions.list_params)
   scope = given.coverage()
-  database.read(request, state => Gaps.of(state, scope))
+  database.read(request, state => Gaps.of(state, scope, filter))
 }
 
 data Mention is Json { id: Text, title: Text }

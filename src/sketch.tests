@@ -1,5 +1,6 @@
 // A slow, plain model of the spec, in a world that's small enough to try every device. A Sketch is
 // a coverage in that world, and a Point stands for all the devices that no Sketch can tell apart.
+import ./catalog { Catalog }
 import ./coverage { Coverage, Device, Span }
 import ./names { Names }
 import ./ranking { Listing }
@@ -60,6 +61,10 @@ pub fn best_at(library: [Sketch], point: Point) -> Set<Text> {
   best
 }
 
+pub fn is_sold(products: [Sketch], point: Point) -> Bool {
+  products.any(product => product.covers(point))
+}
+
 // A change to the library. Uploads are numbered in the order that they arrive.
 pub type Pick = Int where 0 <= it < 6
 pub type Step = upload(Sketch) | publish(Pick, replaces: Pick?) | remove(Pick)
@@ -109,6 +114,10 @@ pub fn listings(library: [Sketch]) -> List<Listing> {
     id: "{id}",
     coverage: Frozen.of(library[id].coverage()),
   })
+}
+
+pub fn catalog_of(products: [Sketch]) -> Catalog {
+  Catalog { products: products.map(product => Frozen.of(product.coverage())) }
 }
 
 pub fn ids(manuals: [Listing]) -> Set<Text> { Set.of(manuals.map(manual => manual.id)) }

@@ -6,6 +6,21 @@ import unicode
 import url
 import server/http
 
+// The value of a parameter that's either `true` or left out.
+pub data Yes {}
+
+pub Yes is Shown {
+  fn text(self) -> Text { "true" }
+}
+
+pub Yes is FromText {
+  misfit = "must be true, or be left out"
+
+  fn read(text: Str) -> Yes? {
+    if text == "true" { Yes {} } else { none }
+  }
+}
+
 // Fails if the query has a parameter that isn't one of `known`.
 pub fn refuse_unknown(request: http.Request, known: [Text]) {
   query = request.target().cut('?').1 else return

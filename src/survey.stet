@@ -1,5 +1,6 @@
 // Finds the best manuals for every device in an area at once. Ties, gaps and unreachable manuals
 // are all read from the result.
+import ./catalog { Catalog }
 import ./coverage { Coverage, Device, lies_inside }
 import ./cuts
 import ./ranking { Listing, beats, is_best }
@@ -7,8 +8,20 @@ import ./ranking { Listing, beats, is_best }
 // Devices that all have the same best manuals.
 pub data Cell { area: Coverage, best: List<Listing> }
 
-// Devices that are still to be surveyed, and the manuals that may be best for one of them.
-data Patch { area: Coverage, candidates: List<Listing> }
+// The devices that a survey has to return in full. Of the others it may return just examples, since
+// cutting every cell into products could multiply the library's size by the catalog's.
+pub type Focus = everything | gaps
+
+pub fn Focus.wants(self, best: [Listing]) -> Bool {
+  match self {
+    :everything => true
+    :gaps => best.is_empty()
+  }
+}
+
+// Devices that are still to be surveyed, with the manuals that may be best for one of them and the
+// products that may have one.
+data Patch { area: Coverage, candidates: List<Listing>, among: Frozen<Catalog> }
 
 spec fn has_no_repeats(manuals: [Listing]) -> Bool {
   every j in 0..manuals.size {
@@ -16,13 +29,20 @@ spec fn has_no_repeats(manuals: [Listing]) -> Bool {
   }
 }
 
+pub spec fn Cell.is_right_for(self, library: [Listing], device: Device) -> Bool {
+  (every manual: Listing { @best.has(manual) == is_best(library, manual, device) })
+    and @best.is_empty() == not any manual in library { manual.coverage.holds(device) }
+}
+
 pub spec fn Cell.is_right(self, library: [Listing]) -> Bool {
   has_no_repeats(@best) and every device: Device {
-    if @area.holds(device) {
-      (every manual: Listing { @best.has(manual) == is_best(library, manual, device) })
-        and @best.is_empty() == not any manual in library { manual.coverage.holds(device) }
-    }
+    if @area.holds(device) { @is_right_for(library, device) }
   }
+}
+
+// The cell has the device, or else has an example with the same best manuals, and that's enough.
+pub spec fn Cell.stands_for(self, device: Device, library: [Listing], focus: Focus) -> Bool {
+  @area.holds(device) or (not focus.wants(@best) and @is_right_for(library, device))
 }
 
 // A manual for the device is only left out of the candidates if one of them overrides it.
@@ -80,37 +100,76 @@ fn Patch.narrow(self) -> (List<Listing>, List<Listing>) {
   (ranking.innermost(covering), crossing)
 }
 
-// Halves the area again and again, until no manual's edge crosses any piece.
-pub fn cells(library: [Listing], area: Coverage) -> List<Cell> {
+// Surveys the area's devices that are `among` a catalog's. It halves the area again and again,
+// until no manual's edge crosses any piece, and no product's crosses one that the focus wants.
+pub fn cells(
+  library: [Listing],
+  area: Coverage,
+  among: Catalog = catalog.of_everything(),
+  focus: Focus = :everything,
+) -> List<Cell> {
   claim every cell in result { cell.is_right(library) }
+  claim every cell in result {
+    every device: Device {
+      if cell.area.holds(device) { area.holds(device) and among.holds(device) }
+    }
+  }
+
   claim every device: Device {
-    area.holds(device) == any cell in result { cell.area.holds(device) }
+    if area.holds(device) and among.holds(device) {
+      any cell in result { cell.stands_for(device, library, focus) }
+    }
   }
 
   claim never panics
 
-  var done = List<Cell>(), waiting: List<Patch> = [Patch { area, candidates: library }]
+  var done = List<Cell>()
+  var waiting: List<Patch> = [Patch { area, candidates: library, among: Frozen.of(among) }]
   while waiting.pop() is some(patch) {
-    // Finished cells are right, no patch has lost a manual that it needs, and no device is missed.
+    // Finished cells are right, no patch has lost a manual or a product that it needs, and no
+    // device is missed.
     invariant every cell in done { cell.is_right(library) }
-    invariant every next in waiting { suffice_in(next.area, next.candidates, library) }
-    invariant every device: Device {
-      area.holds(device)
-        == ((any cell in done { cell.area.holds(device) })
-          or any next in waiting { next.area.holds(device) })
+    invariant every cell in done {
+      every device: Device {
+        if cell.area.holds(device) { area.holds(device) and among.holds(device) }
+      }
     }
 
+    invariant every next in waiting { suffice_in(next.area, next.candidates, library) }
+    invariant every next in waiting {
+      every device: Device {
+        if next.area.holds(device) {
+          area.holds(device) and next.among.holds(device) == among.holds(device)
+        }
+      }
+    }
+
+    invariant every device: Device {
+      if area.holds(device) and among.holds(device) {
+        (any cell in done { cell.stands_for(device, library, focus) })
+          or any next in waiting { next.area.holds(device) }
+      }
+    }
+
+    nearby = Frozen.of(patch.among.near(patch.area))
+    product = nearby.products.first() else continue
+    is_all_sold = patch.area.is_inside(product.value)
     (best, crossing) = patch.narrow()
     proof narrowing_twice(patch.area, crossing + best, patch.candidates, library)
-    if crossing.is_empty() {
-      cell = Cell { area: patch.area, best }
-      proof rivals_are_best(cell, library)
-      done.push(cell)
+    if crossing.is_empty() and (is_all_sold or not focus.wants(best)) {
+      proof rivals_are_best(Cell { area: patch.area, best }, library)
+      sold_part = if is_all_sold { patch.area } else { patch.area.intersection(product.value) }
+      done.push(Cell { area: sold_part, best })
     } else {
-      (a, b) = cuts.halve(patch.area, crossing.map(manual => manual.coverage))
+      (a, b) = if crossing.is_empty() {
+        cuts.halve(patch.area, nearby.products)
+      } else {
+        cuts.halve(patch.area, crossing.map(manual => manual.coverage))
+      }
+
       candidates = crossing + best
-      waiting.push(Patch { area: b, candidates })
-      waiting.push(Patch { area: a, candidates })
+      waiting.push(Patch { area: b, candidates, among: nearby })
+      waiting.push(Patch { area: a, candidates, among: nearby })
     }
   }
 

@@ -1,6 +1,6 @@
 import ./coverage { Span, all_dates }
 import ./names { Names }
-import ./sketch { Sketch, best_at, ids, listings, points }
+import ./sketch { Sketch, best_at, catalog_of, ids, is_sold, listings, points }
 
 test "each device in the area is in one cell, which has the model's best manuals" (
   sketches: [Sketch; 6],
@@ -13,6 +13,27 @@ test "each device in the area is in one cell, which has the model's best manuals
       expect answers == [best_at(sketches, point)]
     } else {
       expect answers.is_empty()
+    }
+  }
+}
+
+test "a survey of sold devices has no others, and has each that it wants once" (
+  sketches: [Sketch; 4],
+  products: [Sketch; 4],
+  area: Sketch,
+) {
+  focus = each(Focus.everything, Focus.gaps)
+  library = listings(sketches)
+  found = cells(library, area.coverage(), catalog_of(products), focus)
+  for point in points {
+    answers = found.filter(cell => cell.area.has(point.device())).map(cell => ids(cell.best))
+    best = best_at(sketches, point)
+    if not (area.covers(point) and is_sold(products, point)) {
+      expect answers.is_empty()
+    } else if focus.wants(library.filter(manual => best.has(manual.id))) {
+      expect answers == [best]
+    } else {
+      expect (answers.is_empty() or answers == [best]) and found.any(cell => ids(cell.best) == best)
     }
   }
 }
