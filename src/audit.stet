@@ -95,16 +95,17 @@ spec fn has_tie(cell: Cell, held: Listing, rival_id: Text) -> Bool {
 }
 
 // The areas in which each of the held upload's rivals would tie with it.
-fn tied_areas(library: [Listing], held: Listing) -> Map<Text, List<Coverage>> {
+fn tied_areas(library: [Listing], held: Listing, among: Catalog) -> Map<Text, List<Coverage>> {
   claim every _, areas in result { not areas.is_empty() }
   claim every rival_id: Text {
     every device: Device {
-      is_tied_in(result, rival_id, device) == would_tie(library, held, rival_id, device)
+      is_tied_in(result, rival_id, device)
+        == (among.holds(device) and would_tie(library, held, rival_id, device))
     }
   }
 
   var tied = Map<Text, List<Coverage>>()
-  cells = survey.cells(library + [held], held.coverage.value)
+  cells = survey.cells(library + [held], held.coverage.value, among, :won_by(held))
   for at, cell in cells {
     invariant every _, areas in tied { not areas.is_empty() }
     invariant every rival_id: Text {
@@ -137,24 +138,29 @@ fn tied_areas(library: [Listing], held: Listing) -> Map<Text, List<Coverage>> {
 // The devices for which a held upload would tie with one published manual.
 pub data Conflict { rival_id: Text, example: Device, overlap: List<Coverage> }
 
-pub fn conflicts(library: [Listing], held: Listing) -> List<Conflict> {
+pub fn conflicts(
+  library: [Listing],
+  held: Listing,
+  among: Catalog = catalog.of_everything(),
+) -> List<Conflict> {
   // A conflict's overlap is exactly where that rival would tie, and its example is in there.
   claim every conflict in result {
     merging.hold(conflict.overlap, conflict.example) and every device: Device {
-      merging.hold(conflict.overlap, device) == would_tie(library, held, conflict.rival_id, device)
+      merging.hold(conflict.overlap, device)
+        == (among.holds(device) and would_tie(library, held, conflict.rival_id, device))
     }
   }
 
   // No rival is left out.
   claim every rival_id: Text {
     every device: Device {
-      if would_tie(library, held, rival_id, device) {
+      if among.holds(device) and would_tie(library, held, rival_id, device) {
         any conflict in result { conflict.rival_id == rival_id }
       }
     }
   }
 
-  tied_areas(library, held)
+  tied_areas(library, held, among)
     .map((rival_id, areas) => {
       overlap = merging.merge(areas)
       Conflict { rival_id, example: overlap[0].example(), overlap }

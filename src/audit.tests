@@ -84,3 +84,26 @@ test "an upload's conflicts have just the devices where it would tie" (uploads: 
     if found.is_empty() { library = with_upload }
   }
 }
+
+test "an upload's conflicts among sold devices have each that would tie, once" (
+  uploads: [Sketch; 6],
+  products: [Sketch; 4],
+) {
+  var library = List<Sketch>()
+  for upload in uploads {
+    with_upload = library + [upload]
+    held = listings(with_upload)[library.size]
+    found = conflicts(listings(library), held, catalog_of(products))
+    for point in points {
+      best = best_at(with_upload, point)
+      rivals = best.filter(id => is_sold(products, point) and best.size > 1 and id != held.id)
+      reported = found.flat_map(conflict => {
+        conflict.overlap.filter(area => area.has(point.device())).map(_ => conflict.rival_id)
+      })
+
+      expect reported == rivals.keys().sorted()
+    }
+
+    if conflicts(listings(library), held).is_empty() { library = with_upload }
+  }
+}

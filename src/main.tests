@@ -919,11 +919,31 @@ test "with sold=true, the gaps are just the sold devices that have no manual" {
 
 test "`sold` takes no value but true" {
   with_server(() => {
-    for report in ["gaps"] {
+    for report in ["gaps", "conflicts"] {
       for value in ["=yes", "=false", "=1", "=TRUE", "=true+", "=", "", "=true&sold=true"] {
         reply = editor().get("/reports/{report}?sold{value}")
         expect reply.status() == 400 and reply.text_at("field") == "sold"
       }
     }
+  })
+}
+
+test "with sold=true, every held upload is listed, with just its ties on sold devices" {
+  with_server(() => {
+    _ = sell_televisions()
+    _ = published("recent", "models=tv43,tv55&regions=de,uk,us&made_from=2022-01-01")
+    _ = held("british", "models=tv43&regions=uk")
+    _ = held("large", "models=tv55&regions=uk,us")
+    expect editor().get("/reports/conflicts").int_at("held.0.conflicts.size") == 1
+
+    report = editor().get("/reports/conflicts?sold=true")
+    expect report.int_at("held.size") == 2 and report.text_at("held.0.manual.title") == "british"
+    expect report.json_at("held.0.conflicts") == "[]"
+      and report.int_at("held.1.conflicts.size") == 1
+    expect report.text_at("held.1.conflicts.0.rival.title") == "recent"
+    expect report.json_at("held.1.conflicts.0.overlap")
+      == `[{"models":["tv55"],"regions":["us"],"made_from":"2023-01-01"}]`
+    expect query_at(report, "held.1.conflicts.0.example")
+      == "model=tv55&region=us&made=2023-01-01&version=0.0.0"
   })
 }

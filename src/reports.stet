@@ -79,25 +79,26 @@ data ConflictView is Json { rival: Mention, example: DeviceView, overlap: List<C
 data Held is Json { manual: Mention, conflicts: List<ConflictView> }
 data HeldPage is Json { held: List<Held>, next: Text? }
 
-fn Held.of(state: State, library: [Listing], upload: Listing) -> Held {
+fn Held.of(state: State, library: [Listing], upload: Listing, among: Catalog) -> Held {
   // Each rival is shown with just the devices where it would tie, and with one of them.
   claim every shown in result.conflicts {
     describe(shown.overlap, shown.example) and every asked: DeviceView {
       describe(shown.overlap, asked)
-        == audit.would_tie(library, upload, shown.rival.id, asked.device())
+        == (among.holds(asked.device())
+          and audit.would_tie(library, upload, shown.rival.id, asked.device()))
     }
   }
 
   // No rival is left out.
   claim every rival_id: Text {
     every device: Device {
-      if audit.would_tie(library, upload, rival_id, device) {
+      if among.holds(device) and audit.would_tie(library, upload, rival_id, device) {
         any shown in result.conflicts { shown.rival.id == rival_id }
       }
     }
   }
 
-  found = audit.conflicts(library, upload).map(conflict => ConflictView {
+  found = audit.conflicts(library, upload, among).map(conflict => ConflictView {
     rival: mention(state, conflict.rival_id),
     example: DeviceView.of(conflict.example),
     overlap: views_of(conflict.overlap),
@@ -109,7 +110,13 @@ fn Held.of(state: State, library: [Listing], upload: Listing) -> Held {
 const max_page_effort = 2_000_000  // About half a second.
 
 // Each held upload takes a survey, so a page only has as many as fit in `max_effort`, or else one.
-fn page_length(state: State, library: [Listing], paging: Paging, max_effort: Int) -> Int {
+fn page_length(
+  state: State,
+  library: [Listing],
+  among: Catalog,
+  paging: Paging,
+  max_effort: Int,
+) -> Int {
   uploads = state.manuals.all().page(paging.from, paging.limit, (id, manual) => {
     if manual.status is not :held { return none }
     manual.listing(id)
@@ -117,7 +124,7 @@ fn page_length(state: State, library: [Listing], paging: Paging, max_effort: Int
 
   var length = 0, effort = 0
   for upload in uploads.items {
-    effort += survey.effort(library, upload.coverage.value)
+    effort += survey.effort(library, upload.coverage.value, among)
     if effort > max_effort { break }
     length += 1
   }
@@ -126,20 +133,25 @@ fn page_length(state: State, library: [Listing], paging: Paging, max_effort: Int
 }
 
 // Published manuals never tie with each other, so every conflict belongs to a held upload.
-fn HeldPage.of(state: State, paging: Paging, max_effort: Int = max_page_effort) -> HeldPage {
-  library = state.published()
-  length = page_length(state, library, paging, max_effort)
+fn HeldPage.of(
+  state: State,
+  paging: Paging,
+  filter: Filter,
+  max_effort: Int = max_page_effort,
+) -> HeldPage {
+  (library, among) = (state.published(), filter.devices(state))
+  length = page_length(state, library, among, paging, max_effort)
   page = state.manuals.all().page(paging.from, length, (id, manual) => {
     if manual.status is not :held { return none }
-    Held.of(state, library, manual.listing(id))
+    Held.of(state, library, manual.listing(id), among)
   })
 
   HeldPage { held: page.items, next: page.next }
 }
 
-fn conflicts(_: Editor, request: Request, paging: Paging) -> HeldPage {
-  strict.refuse_unknown(request, ["from", "limit"])
-  database.read(request, state => HeldPage.of(state, paging))
+fn conflicts(_: Editor, request: Request, paging: Paging, filter: Filter) -> HeldPage {
+  strict.refuse_unknown(request, ["from", "limit", "sold"])
+  database.read(request, state => HeldPage.of(state, paging, filter))
 }
 
 data Hidden is Json {

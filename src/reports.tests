@@ -2,7 +2,7 @@ import tasks
 import server/attachments
 import ./coverage { Span }
 import ./names { Names }
-import ./state { Document }
+import ./state { Document, Product }
 
 // Adds a manual, which is numbered in the order that it came, and returns whether it was held.
 fn upload(edit state: State, area: Coverage) -> Bool {
@@ -39,7 +39,7 @@ test "a page of conflicts comes in time when many editions of a general manual a
   for number in 0..500 { expect not upload(edit state, for_version(general, number)) }
   for _ in 0..200 { expect upload(edit state, general) }
 
-  page = tasks.isolated(limits: cpu(1s), () => HeldPage.of(state, Paging { limit: 200 }))
+  page = tasks.isolated(limits: cpu(1s), () => HeldPage.of(state, Paging { limit: 200 }, Filter {}))
   expect page.held[0].manual.id == "00501"
 }
 
@@ -64,12 +64,35 @@ test "whatever makes held uploads costly, each page comes in time, and none is l
   var found = List<Text>(), from = ""
   loop {
     paging = Paging { from, limit: 200 }
-    page =
-      tasks.isolated(limits: cpu(100ms), () => HeldPage.of(state, paging, max_page_effort / 10))
+    page = tasks.isolated(
+      limits: cpu(100ms),
+      () => HeldPage.of(state, paging, Filter {}, max_page_effort / 10),
+    )
     expect not page.held.is_empty()
     found += page.held.map(shown => shown.manual.id)
     from = page.next else break
   }
 
   expect found == List.filled_by(200, at => (manual_count + 1 + at).zero_pad(5))
+}
+
+test "a page of conflicts comes in time when each rival's overlap is cut into many products" {
+  set_time_limit(120s)
+  var state = State()
+  for at in 0..200 {
+    area = Coverage { ..family("m{at}-", 3), made: Span { from: at, before: 1_000 + at } }
+    state.add_product("{at}", Product { coverage: Frozen.of(area) })
+  }
+
+  anything = coverage.everything()
+  rival_count = each(1, 20)
+  for number in 0..rival_count { expect not upload(edit state, for_version(anything, number)) }
+  for _ in 0..200 {
+    expect upload(edit state, Coverage { ..anything, made: Span { from: 0, before: 2_000 } })
+  }
+
+  filter = Filter { sold: strict.Yes {} }
+  page = tasks.isolated(limits: cpu(1s), () => HeldPage.of(state, Paging { limit: 200 }, filter))
+  expect page.held[0].conflicts.map(conflict => conflict.overlap.size)
+    == List.filled(rival_count, 200)
 }

@@ -10,12 +10,13 @@ pub data Cell { area: Coverage, best: List<Listing> }
 
 // The devices that a survey has to return in full. Of the others it may return just examples, since
 // cutting every cell into products could multiply the library's size by the catalog's.
-pub type Focus = everything | gaps
+pub type Focus = everything | gaps | won_by(Listing)
 
 pub fn Focus.wants(self, best: [Listing]) -> Bool {
   match self {
     :everything => true
     :gaps => best.is_empty()
+    :won_by(manual) => best.has(manual)
   }
 }
 
@@ -178,13 +179,21 @@ pub fn cells(
 
 fn name_count(area: Coverage) -> Int { area.models.listed().size + area.regions.listed().size }
 
-// Guesses how much work `cells` would do, where comparing one name counts as 1. A manual that
-// overlaps the area is compared again after every cut, and any other is compared just once.
-pub fn effort(library: [Listing], area: Coverage) -> Int {
-  library.sum(manual => {
-    (ours, theirs) = (name_count(area), name_count(manual.coverage.value))
-    if manual.coverage.overlaps(area) { 100 + ours + theirs } else { 1 + min(ours, theirs) }
-  })
+// One that overlaps the area is compared again after every cut, and any other is compared just
+// once.
+fn effort_for(other: Coverage, area: Coverage) -> Int {
+  (ours, theirs) = (name_count(area), name_count(other))
+  if other.overlaps(area) { 100 + ours + theirs } else { 1 + min(ours, theirs) }
+}
+
+// Guesses how much work `cells` would do, where comparing one name counts as 1.
+pub fn effort(library: [Listing], area: Coverage, among: Catalog) -> Int {
+  for_manuals = library.sum(manual => effort_for(manual.coverage.value, area))
+  if among.products.any(product => area.is_inside(product.value)) { return for_manuals }
+
+  // Each manual's part of the area may be cut into the products.
+  parts = 1 + library.count(manual => manual.coverage.overlaps(area))
+  for_manuals + parts * among.products.sum(product => effort_for(product.value, area))
 }
 
 proof fn narrowing_twice(area: Coverage, few: [Listing], more: [Listing], library: [Listing]) {
