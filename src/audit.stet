@@ -31,51 +31,60 @@ pub fn gaps(
   merging.merge(uncovered.map(cell => cell.area))
 }
 
-pub spec fn is_reached(library: [Listing], id: Text) -> Bool {
+pub spec fn is_reached(library: [Listing], id: Text, among: Catalog) -> Bool {
   any manual in library {
-    manual.id == id and any device: Device { is_best(library, manual, device) }
+    manual.id == id
+      and any device: Device { among.holds(device) and is_best(library, manual, device) }
   }
 }
 
 // The manuals that are best for some device, with repeats.
-fn winners(library: [Listing]) -> List<Listing> {
+fn winners(library: [Listing], among: Catalog) -> List<Listing> {
   claim every manual in result {
-    any device: Device { is_best(library, manual, device) }
+    any device: Device { among.holds(device) and is_best(library, manual, device) }
   }
 
   claim every manual in library {
     every device: Device {
-      if is_best(library, manual, device) { result.has(manual) }
+      if among.holds(device) and is_best(library, manual, device) { result.has(manual) }
     }
   }
 
-  cells = survey.cells(library, coverage.everything())
+  cells = survey.cells(library, coverage.everything(), among, :examples)
   prove every cell in cells {
-    every manual in cell.best { is_best(library, manual, cell.area.member()) }
+    among.holds(cell.area.member())
+      and every manual in cell.best { is_best(library, manual, cell.area.member()) }
   }
 
   cells.flat_map(cell => cell.best)
 }
 
-// The manuals that are overridden for every device that they cover.
-pub fn unreachable(library: [Listing]) -> List<Listing> {
+// The manuals that are overridden for every device that they cover, if they cover any.
+pub fn unreachable(library: [Listing], among: Catalog = catalog.of_everything()) -> List<Listing> {
   // A manual is listed exactly when no device gets one with its id.
   claim every manual: Listing {
-    result.has(manual) == (library.has(manual) and not is_reached(library, manual.id))
+    result.has(manual) == (library.has(manual) and not is_reached(library, manual.id, among))
   }
 
-  reached = Set.of(winners(library).map(manual => manual.id))
+  reached = Set.of(winners(library, among).map(manual => manual.id))
   library.filter(manual => not reached.has(manual.id))
 }
 
 // A device that a manual covers, and the manual that it's sent.
 pub data Trial { device: Device, served: Listing }
 
-pub fn try_out(library: [Listing], manual: Listing) -> Trial {
+// Returns none if the manual covers none of the catalog's devices.
+pub fn try_out(library: [Listing], manual: Listing, among: Catalog) -> Trial? {
   proved require library.has(manual)
-  claim manual.coverage.holds(result.device) and is_best(library, result.served, result.device)
+  claim if result is some(trial) {
+    manual.coverage.holds(trial.device)
+      and among.holds(trial.device)
+      and is_best(library, trial.served, trial.device)
+  } else {
+    every device: Device { not (manual.coverage.holds(device) and among.holds(device)) }
+  }
 
-  device = manual.coverage.example()
+  device = try among.example_in(manual.coverage.value)
   Trial { device, served: ranking.best_for(library, device)[0] }
 }
 

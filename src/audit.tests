@@ -56,7 +56,10 @@ test "the gaps among sold devices have each uncovered one once, and can't be joi
   expect_none_could_be_joined(found)
 }
 
-test "the unreachable manuals are those that are best for no device" (sketches: [Sketch; 8]) {
+test "the unreachable manuals are those that are best for no device" (
+  sketches: [Sketch; 8],
+  products: [Sketch; 3],
+) {
   // Manuals seldom hide one another unless they differ in just one or two ways.
   library = match each(0..3) {
     0 => sketches.map(manual => manual)
@@ -67,6 +70,13 @@ test "the unreachable manuals are those that are best for no device" (sketches: 
   var expected = ids(listings(library))
   for point in points { expected = expected.difference(best_at(library, point)) }
   expect ids(unreachable(listings(library))) == expected
+
+  expected = ids(listings(library))
+  for point in points {
+    if is_sold(products, point) { expected = expected.difference(best_at(library, point)) }
+  }
+
+  expect ids(unreachable(listings(library), catalog_of(products))) == expected
 }
 
 test "an upload's conflicts have just the devices where it would tie" (uploads: [Sketch; 8]) {

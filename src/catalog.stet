@@ -15,6 +15,17 @@ pub fn of_everything() -> Catalog {
   Catalog { products: [Frozen.of(coverage.everything())] }
 }
 
+pub fn Catalog.example_in(self, area: Coverage) -> Device? {
+  claim if result is some(device) {
+    area.holds(device) and @holds(device)
+  } else {
+    every device: Device { not (area.holds(device) and @holds(device)) }
+  }
+
+  product = try @products.first_where(product => product.overlaps(area))
+  area.intersection(product.value).example()
+}
+
 // Keeps the products that have some of the area's devices, or just one if that has them all.
 pub fn Catalog.near(self, area: Coverage) -> Catalog {
   claim every device: Device {

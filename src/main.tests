@@ -357,6 +357,7 @@ test "a manual is unreachable once others cover all of it between them" {
     expect report.int_at("unreachable.size") == 1
     expect report.text_at("unreachable.0.manual.title") == "general"
     expect report.text_at("unreachable.0.served_instead.title") == "early"
+    expect not report.contains("reason")
 
     expect remove(leap_day).status() == 204
     expect editor().get("/reports/unreachable").json_at("unreachable") == "[]"
@@ -919,7 +920,7 @@ test "with sold=true, the gaps are just the sold devices that have no manual" {
 
 test "`sold` takes no value but true" {
   with_server(() => {
-    for report in ["gaps", "conflicts"] {
+    for report in ["gaps", "conflicts", "unreachable"] {
       for value in ["=yes", "=false", "=1", "=TRUE", "=true+", "=", "", "=true&sold=true"] {
         reply = editor().get("/reports/{report}?sold{value}")
         expect reply.status() == 400 and reply.text_at("field") == "sold"
@@ -945,5 +946,27 @@ test "with sold=true, every held upload is listed, with just its ties on sold de
       == `[{"models":["tv55"],"regions":["us"],"made_from":"2023-01-01"}]`
     expect query_at(report, "held.1.conflicts.0.example")
       == "model=tv55&region=us&made=2023-01-01&version=0.0.0"
+  })
+}
+
+test "with sold=true, a manual that no sold device gets is unreachable, with the reason" {
+  with_server(() => {
+    typo = published("typo", "models=tv-55")
+    alone = editor().get("/reports/unreachable?sold=true").json_at("unreachable.0")
+    mention = json.object().put("id", typo).put("title", "typo").finish()
+    expect alone == `{"manual":` + mention + `,"coverage":{"models":["tv-55"]},"reason":"not_sold"}`
+
+    _ = sell_televisions()
+    _ = published("base", "models=tv43,tv55&regions=de,uk,us")
+    _ = published("recent", "models=tv43,tv55&regions=de,uk,us&made_from=2022-01-01")
+    expect editor().get("/reports/unreachable").json_at("unreachable") == "[]"
+
+    report = editor().get("/reports/unreachable?sold=true")
+    expect report.int_at("unreachable.size") == 2 and report.json_at("unreachable.0") == alone
+    expect report.text_at("unreachable.1.manual.title") == "base"
+    expect report.text_at("unreachable.1.reason") == "overridden"
+    expect report.text_at("unreachable.1.served_instead.title") == "recent"
+    expect query_at(report, "unreachable.1.example")
+      == "model=tv43&region=de&made=2023-01-01&version=0.0.0"
   })
 }

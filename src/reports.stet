@@ -154,21 +154,41 @@ fn conflicts(_: Editor, request: Request, paging: Paging, filter: Filter) -> Hel
   database.read(request, state => HeldPage.of(state, paging, filter))
 }
 
+type Reason = not_sold | overridden
+
 data Hidden is Json {
   manual: Mention,
   coverage: CoverageView,
-  example: DeviceView,
-  served_instead: Mention,
+  reason: Reason?,  // Only in a report on sold devices.
+  example: DeviceView?,
+  served_instead: Mention?,
+}
+
+// The example is a device that counts and that the manual covers, and whose customer is sent the
+// other manual. It's only left out if there's no such device, and the reason says which it is.
+spec fn Hidden.is_explained(self, state: State, filter: Filter, covered: Coverage) -> Bool {
+  if (@example, @served_instead) is (some(example), some(other)) {
+    covered.holds(example.device())
+      and filter.counts(state, example.device())
+      and state.serves(other.id, example.device())
+      and if filter.sold is none { @reason is none } else { @reason is some(:overridden) }
+  } else {
+    filter.sold is not none
+      and @reason is some(:not_sold)
+      and @example is none
+      and @served_instead is none
+      and every device: Device { not (covered.holds(device) and state.sells(device)) }
+  }
 }
 
 data Unreachable is Json { unreachable: List<Hidden> }
 
-fn Unreachable.of(state: State) -> Unreachable {
-  // It lists the published manuals that are best for no device, and no others.
+fn Unreachable.of(state: State, filter: Filter) -> Unreachable {
+  // It lists the published manuals that are best for no device that counts, and no others.
   claim every id: Text {
     (any hidden in result.unreachable { hidden.manual.id == id })
       == (state.status_of(id) is some(:published)
-        and not any device: Device { state.serves(id, device) })
+        and not any device: Device { filter.counts(state, device) and state.serves(id, device) })
   }
 
   // Each is shown with its own coverage.
@@ -178,15 +198,15 @@ fn Unreachable.of(state: State) -> Unreachable {
     }
   }
 
-  // Each example is a device that the manual covers, and whose customer is sent the other one.
   claim every hidden in result.unreachable {
-    hidden.coverage.sent_back().allow(hidden.example)
-      and state.serves(hidden.served_instead.id, hidden.example.device())
+    state.manuals.row(hidden.manual.id) is some(manual)
+      and hidden.is_explained(state, filter, manual.coverage.value)
   }
 
-  library = state.published()
+  (library, among) = (state.published(), filter.devices(state))
   prove every id: Text {
-    audit.is_reached(library, id) == any device: Device { state.serves(id, device) }
+    audit.is_reached(library, id, among)
+      == any device: Device { among.holds(device) and state.serves(id, device) }
   } by {
     prove every device: Device {
       state.serves(id, device)
@@ -194,20 +214,22 @@ fn Unreachable.of(state: State) -> Unreachable {
     }
   }
 
-  hidden = audit.unreachable(library).map(manual => {
-    trial = audit.try_out(library, manual)
+  hidden = audit.unreachable(library, among).map(manual => {
+    trial = audit.try_out(library, manual, among)
+    reason = if trial is none { Reason.not_sold } else { Reason.overridden }
     Hidden {
       manual: mention(state, manual.id),
       coverage: CoverageView.of(manual.coverage.value),
-      example: DeviceView.of(trial.device),
-      served_instead: mention(state, trial.served.id),
+      reason: filter.sold.map(_ => reason),
+      example: trial.map(found => DeviceView.of(found.device)),
+      served_instead: trial.map(found => mention(state, found.served.id)),
     }
   })
 
   Unreachable { unreachable: hidden }
 }
 
-fn unreachable(_: Editor, request: Request) -> Unreachable {
-  strict.refuse_unknown(request, [])
-  database.read(request, state => Unreachable.of(state))
+fn unreachable(_: Editor, request: Request, filter: Filter) -> Unreachable {
+  strict.refuse_unknown(request, ["sold"])
+  database.read(request, state => Unreachable.of(state, filter))
 }

@@ -10,13 +10,14 @@ pub data Cell { area: Coverage, best: List<Listing> }
 
 // The devices that a survey has to return in full. Of the others it may return just examples, since
 // cutting every cell into products could multiply the library's size by the catalog's.
-pub type Focus = everything | gaps | won_by(Listing)
+pub type Focus = everything | gaps | won_by(Listing) | examples
 
 pub fn Focus.wants(self, best: [Listing]) -> Bool {
   match self {
     :everything => true
     :gaps => best.is_empty()
     :won_by(manual) => best.has(manual)
+    :examples => false
   }
 }
 
