@@ -8,6 +8,12 @@ pub spec fn Catalog.holds(self, device: Device) -> Bool {
   any product in @products { product.holds(device) }
 }
 
+pub fn Catalog.has(self, device: Device) -> Bool {
+  claim result == @holds(device)
+
+  @products.any(product => product.has(device))
+}
+
 // Stands in for the catalog where every device counts, whether or not it was sold.
 pub fn of_everything() -> Catalog {
   claim every device: Device { result.holds(device) }

@@ -12,7 +12,7 @@ import ./clients {
   add_product, editor, gaps, publish, query_at, query_of, remove, remove_product, replace_manual,
   signed_in, title_for, upload, writer,
 }
-import ./model { Model }
+import ./model { Extent, Model }
 import ./sketch { Sketch, Step, points }
 import ./typing { Comma, Typed, written_param }
 
@@ -527,24 +527,33 @@ test "awkward names and extreme dates and versions mean the same when they're se
 
 test "after any history and a power loss, every reply is the model's" (
   first: [Sketch; 6],
-  steps: [Step; 8],
+  steps: [(Sketch?, Step); 8],
+  products: [Sketch?; 2],
   is_simple: Bool,
 ) {
   with_server(() => {
     var model = Model {}
+    for drawn in products.filter_map(product => product) { model.toggle_product(drawn) }
     for drawn in first {
       // Manuals seldom hide one another unless they differ in just one or two ways.
       model.take_step(:upload(if is_simple { Sketch { models: drawn.models } } else { drawn }))
     }
 
-    for step in steps { model.take_step(step) }
+    for (product, step) in steps {
+      if product is some(drawn) { model.toggle_product(drawn) }
+      model.take_step(step)
+    }
+
     power_loss()
     start([])
 
     model.check_manuals()
-    model.check_lookups_and_gaps()
-    model.check_conflicts()
-    model.check_unreachable()
+    model.check_lookups()
+    for extent in Extent.all {
+      model.check_gaps(extent)
+      model.check_conflicts(extent)
+      model.check_unreachable(extent)
+    }
   })
 }
 
@@ -968,5 +977,33 @@ test "with sold=true, a manual that no sold device gets is unreachable, with the
     expect report.text_at("unreachable.1.served_instead.title") == "recent"
     expect query_at(report, "unreachable.1.example")
       == "model=tv43&region=de&made=2023-01-01&version=0.0.0"
+  })
+}
+
+test "a tie holds an upload whether or not it's sold, and shows a sold device if it can" {
+  with_server(() => {
+    _ = sell_televisions()
+    _ = published("recent", "models=tv43,tv55&regions=de,uk,us&made_from=2022-01-01")
+    british = upload("british", "models=tv43&regions=uk")
+    expect british.status() == 202 and british.json_at("tie.sold") == "false"
+
+    large = upload("large", "models=tv55&regions=uk,us")
+    expect large.status() == 202 and large.json_at("tie.sold") == "true"
+    expect query_at(large, "tie.device") == "model=tv55&region=us&made=2023-01-01&version=0.0.0"
+  })
+}
+
+test "a replacement's tie is sold even if only the manual that it removes covers that device" {
+  with_server(() => {
+    _ = published("x2", "models=x2")
+    both = published("both", "models=x1&regions=eu")
+    _ = published("x1", "models=x1")
+    _ = published("eu", "except_models=x2&regions=eu")
+    copy_of_x2 = held("copy", "models=x2")
+    expect replace_manual(both, copy_of_x2).json_at("tie.sold") == "false"
+
+    _ = sold("models=x1")
+    refused = replace_manual(both, copy_of_x2)
+    expect refused.json_at("tie.sold") == "true" and refused.text_at("tie.device.model") == "x1"
   })
 }

@@ -8,7 +8,7 @@ import server/verbs { Verbs }
 import ./access { Editor, Writer }
 import ./conditions { Conditions, CoverageView, DeviceView }
 import ./ranking { Listing }
-import ./state { database, Document, Label, Manual, Status }
+import ./state { database, Document, Label, Manual, State, Status }
 import ./strict
 import ./ties { Tie }
 
@@ -29,10 +29,16 @@ pub fn add_routes(edit router: http.Router<Text>, max_check_time: http.CpuTime) 
   })
 }
 
-data TieView is Json { device: DeviceView, manuals: [Text; 2] }
+data TieView is Json { device: DeviceView, manuals: [Text; 2], sold: Bool }
 
-fn TieView.of(tie: Tie) -> TieView {
-  TieView { device: DeviceView.of(tie.device), manuals: [tie.first.id, tie.second.id] }
+fn TieView.of(state: State, tie: Tie) -> TieView {
+  claim result.device.device() == tie.device and result.sold == state.sells(tie.device)
+
+  TieView {
+    device: DeviceView.of(tie.device),
+    manuals: [tie.first.id, tie.second.id],
+    sold: state.catalog().has(tie.device),
+  }
 }
 
 data ManualView is Json {
@@ -131,16 +137,16 @@ fn upload(
       if not unknown_models.is_empty() { view.unknown_models = unknown_models }
 
       found = tie else return http.json_of(201, view)
-      http.json_of(202, ManualView { ..view, tie: TieView.of(found) })
+      http.json_of(202, ManualView { ..view, tie: TieView.of(state, found) })
     },
   )
 }
 
 data Refusal is Json { error: Text, message: Text, tie: TieView }
 
-fn refusal(tie: Tie) -> http.Response {
+fn refusal(state: State, tie: Tie) -> http.Response {
   message = "That would leave a device with two equally good manuals."
-  http.json(409, json.encode(Refusal { error: "tie", message, tie: TieView.of(tie) }))
+  http.json(409, json.encode(Refusal { error: "tie", message, tie: TieView.of(state, tie) }))
 }
 
 data Publishing { replaces: Text? }
@@ -156,7 +162,11 @@ fn publish(
   strict.refuse_unknown(request, ["replaces"])
   strict.refuse_body(body)
   database.write(request, editor, (state, _) => {
-    if state.publish(id, sent.replaces) is some(tie) { refusal(tie) } else { http.empty(204) }
+    if state.publish(id, sent.replaces) is some(tie) {
+      refusal(state, tie)
+    } else {
+      http.empty(204)
+    }
   })
 }
 
@@ -164,6 +174,6 @@ fn remove(editor: Editor, request: Request, id: Str, body: http.Body) -> http.Re
   strict.refuse_unknown(request, [])
   strict.refuse_body(body)
   database.write(request, editor, (state, _) => {
-    if state.remove(id) is some(tie) { refusal(tie) } else { http.empty(204) }
+    if state.remove(id) is some(tie) { refusal(state, tie) } else { http.empty(204) }
   })
 }

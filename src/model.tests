@@ -2,9 +2,10 @@
 import json
 import server/scenarios { Reply }
 import ./clients {
-  editor, gaps, publish, query_at, query_of, remove, replace_manual, title_for, upload, writer,
+  add_product, editor, gaps, publish, query_at, query_of, remove, remove_product, replace_manual,
+  title_for, upload, writer,
 }
-import ./sketch { Point, Sketch, Step, best_at, points }
+import ./sketch { Point, Sketch, Step, best_at, is_sold, points }
 
 // An upload's title and contents are its number.
 pub data Model {
@@ -12,6 +13,8 @@ pub data Model {
   ids: List<Text> = [],
   published: List<Int> = [],
   held: List<Int> = [],
+  products: List<Sketch> = [],
+  product_ids: List<Text> = [],
 }
 
 fn Model.id(self, number: Int) -> Text { @ids.get(number) else "missing" }
@@ -38,10 +41,29 @@ fn Model.try_to_publish(edit self, wanted: [Int], reply: Reply) -> Bool {
     return true
   }
 
-  best = @best(wanted, point_in(json.parse(reply.json_at("tie.device")).root()))
+  example = point_in(json.parse(reply.json_at("tie.device")).root())
+  has_sold_tie = points.any(point => is_sold(@products, point) and @best(wanted, point).size > 1)
+  expect reply.json_at("tie.sold") == "{has_sold_tie}"
+    and is_sold(@products, example) == has_sold_tie
+
+  best = @best(wanted, example)
   (first, second) = (reply.text_at("tie.manuals.0"), reply.text_at("tie.manuals.1"))
   expect first != second and best.has(first) and best.has(second)
   false
+}
+
+// Removes the product if the catalog has it, and otherwise adds it.
+pub fn Model.toggle_product(edit self, drawn: Sketch) {
+  product = drawn.as_product()
+  if @products.find(product) is some(at) {
+    _ = @products.remove(at)
+    expect remove_product(@product_ids.remove(at)).status() == 204
+  } else {
+    reply = add_product(product.query())
+    expect query_at(reply, "coverage") == product.query()
+    @products.push(product)
+    @product_ids.push(reply.text_at("id"))
+  }
 }
 
 pub fn Model.take_step(edit self, step: Step) {
@@ -109,17 +131,30 @@ fn Model.found_for(self, device: Str) -> List<Text> {
 
 fn sketches_in(list: json.Node) -> List<Sketch> { list.list(area => Sketch.read(query_of(area))) }
 
-pub fn Model.check_lookups_and_gaps(self) {
-  reported = sketches_in(json.parse(gaps("")).root())
+pub fn Model.check_lookups(self) {
+  for point in points { expect @found_for(point.query()) == @best(@published, point) }
+}
+
+// A report is about every device, or just those that were sold.
+pub table Extent | query: Str {
+  any_device     | ""
+  sold           | "sold=true"
+}
+
+fn Model.counts(self, extent: Extent, point: Point) -> Bool {
+  extent is :any_device or is_sold(@products, point)
+}
+
+pub fn Model.check_gaps(self, extent: Extent) {
+  reported = sketches_in(json.parse(gaps(extent.query)).root())
   for point in points {
-    best = @best(@published, point)
-    expect @found_for(point.query()) == best
-    expect reported.count(gap => gap.covers(point)) == if best.is_empty() { 1 } else { 0 }
+    is_missing = @counts(extent, point) and @best(@published, point).is_empty()
+    expect reported.count(gap => gap.covers(point)) == if is_missing { 1 } else { 0 }
   }
 }
 
-pub fn Model.check_conflicts(self) {
-  report = json.parse(editor().get("/reports/conflicts").body)
+pub fn Model.check_conflicts(self, extent: Extent) {
+  report = json.parse(editor().get("/reports/conflicts?{extent.query}").body)
   expect report.at("held").list(each => each.at("manual").at("id").text())
     == @held.map(number => @ids[number])
   for at, number in @held {
@@ -136,21 +171,31 @@ pub fn Model.check_conflicts(self) {
       best = @best(@published + [number], point)
       rivals =
         overlaps.filter(((_, areas)) => areas.any(area => area.covers(point))).map(((id, _)) => id)
-      expect rivals == best.filter(id => best.size > 1 and id != @ids[number])
+      expect rivals
+        == best.filter(id => @counts(extent, point) and best.size > 1 and id != @ids[number])
     }
   }
 }
 
-pub fn Model.check_unreachable(self) {
-  reached = points.flat_map(point => @best(@published, point))
+pub fn Model.check_unreachable(self, extent: Extent) {
+  counted = points.filter(point => @counts(extent, point))
+  reached = counted.flat_map(point => @best(@published, point))
   expected = @published.sorted().filter(number => not reached.has(@ids[number]))
-  report = json.parse(editor().get("/reports/unreachable").body)
+  report = json.parse(editor().get("/reports/unreachable?{extent.query}").body)
   expect report.at("unreachable").items().count() == expected.size
   for at, number in expected {
     hidden = report.at("unreachable").item(at)
     expect hidden.at("manual").at("id").text() == @ids[number]
     expect query_of(hidden.at("coverage")) == @uploads[number].query()
-    expect @uploads[number].covers(point_in(hidden.at("example")))
+    covered = counted.filter(point => @uploads[number].covers(point))
+    if covered.is_empty() {
+      expect hidden.at("reason").text() == "not_sold"
+      expect not hidden.json().contains("example") and not hidden.json().contains("served_instead")
+      continue
+    }
+
+    expect hidden.at("reason").opt_text() == if extent is :sold { some("overridden") } else { none }
+    expect covered.has(point_in(hidden.at("example")))
     expect @found_for(query_of(hidden.at("example")))
       == [hidden.at("served_instead").at("id").text()]
   }

@@ -65,6 +65,9 @@ pub fn is_sold(products: [Sketch], point: Point) -> Bool {
   products.any(product => product.covers(point))
 }
 
+// A product has to list its models.
+pub fn Sketch.as_product(self) -> Sketch { Sketch { ..self, models: (@models - 1) % 3 + 1 } }
+
 // A change to the library. Uploads are numbered in the order that they arrive.
 pub type Pick = Int where 0 <= it < 6
 pub type Step = upload(Sketch) | publish(Pick, replaces: Pick?) | remove(Pick)

@@ -111,6 +111,13 @@ spec fn State.would_have(self, tie: Tie, added: Text?, removed: Text?) -> Bool {
   }
 }
 
+// The tie's device was sold, unless that change would give no sold device a tie.
+spec fn State.prefers_sold(self, tie: Tie, added: Text?, removed: Text?) -> Bool {
+  @sells(tie.device) or not @has_no_ties() or every other: Tie {
+    not (@sells(other.device) and @would_have(other, added, removed))
+  }
+}
+
 pub proof fn a_new_library_has_no_ties() { claim State {}.has_no_ties() }
 
 // The manuals that customers can be sent.
@@ -173,6 +180,9 @@ pub fn State.add(edit self, upload: Listing, document: Document) -> Tie? {
     and manual.coverage == upload.coverage
     and (manual.status is :held) == (result is not none)
   claim if result is some(tie) { tie.is_real_in((old self).published() + [upload]) }
+  claim if result is some(tie) {
+    @prefers_sold(tie, upload.id, none) or not (old self).has_no_ties()
+  }
 
   // The upload is stored as it was sent, under a new id, and every other manual stays as it was.
   claim @manuals.row(upload.id) is some(manual) and identical(manual.document.value, document)
@@ -181,7 +191,7 @@ pub fn State.add(edit self, upload: Listing, document: Document) -> Tie? {
     other == upload.id or identical(@manuals.row(other), (old self).manuals.row(other))
   }
 
-  tie = ties.after_adding(@published(), upload)
+  tie = ties.after_adding(@published(), upload, @catalog())
   status = if tie is none { Status.published } else { Status.held }
   @manuals.insert(upload.id, Manual {
     status,
@@ -201,7 +211,10 @@ pub fn State.publish(edit self, id: Str, replaces: Text?) -> Tie? {
   claim succeeds
     == ((old self).status_of(id) is some(:held)
       and if replaces is some(old_id) { (old self).status_of(old_id) is some(:published) })
-  claim if succeeds and result is some(tie) { (old self).would_have(tie, id, replaces) }
+  claim if succeeds and result is some(tie) {
+    (old self).would_have(tie, id, replaces) and (old self).prefers_sold(tie, id, replaces)
+  }
+
   claim if fails or result is not none { identical(self, old self) }
 
   // Otherwise the upload is published, the manual that it replaces is gone, and that's all.
@@ -228,11 +241,16 @@ pub fn State.publish(edit self, id: Str, replaces: Text?) -> Tie? {
       fail error.conflict("Only a published manual can be replaced.", code: "not_published")
     }
 
-    tie = ties.after_replacing(@published(), replaced.listing(old_id), manual.listing(id))
+    tie = ties.after_replacing(
+      @published(),
+      replaced.listing(old_id),
+      manual.listing(id),
+      @catalog(),
+    )
     if tie is not none { return tie }
     @manuals.remove(old_id)
   } else {
-    tie = ties.after_adding(@published(), manual.listing(id))
+    tie = ties.after_adding(@published(), manual.listing(id), @catalog())
     if tie is not none { return tie }
   }
 
@@ -246,7 +264,10 @@ pub fn State.remove(edit self, id: Str) -> Tie? {
 
   // It's refused only if there's no such manual, or with a real tie, and then nothing changes.
   claim succeeds == ((old self).manuals.row(id) is not none)
-  claim if succeeds and result is some(tie) { (old self).would_have(tie, none, id) }
+  claim if succeeds and result is some(tie) {
+    (old self).would_have(tie, none, id) and (old self).prefers_sold(tie, none, id)
+  }
+
   claim if fails or result is not none { identical(self, old self) }
 
   // Otherwise that manual is gone, and every other stays as it was.
@@ -257,7 +278,7 @@ pub fn State.remove(edit self, id: Str) -> Tie? {
 
   manual = error.found(@manuals.get(id))
   if manual.status is :published {
-    tie = ties.after_removing(@published(), manual.listing(id))
+    tie = ties.after_removing(@published(), manual.listing(id), @catalog())
     if tie is not none { return tie }
   }
 

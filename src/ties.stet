@@ -1,5 +1,6 @@
 // Whether a change to the library would leave a device with two equally good manuals. A change
 // only affects the devices that the added or removed manual covers, so only those are surveyed.
+import ./catalog { Catalog }
 import ./coverage { Coverage, Device }
 import ./ranking { Listing, is_best }
 import ./survey
@@ -18,43 +19,72 @@ pub spec fn without(library: [Listing], removed: Listing) -> [Listing] {
   library.filter(manual => manual != removed)
 }
 
-fn find_in(library: [Listing], area: Coverage) -> Tie? {
-  claim if result is some(tie) {
-    tie.is_real_in(library)
-  } else {
-    every tie: Tie { not (area.holds(tie.device) and tie.is_real_in(library)) }
+spec fn has_no_ties_in(library: [Listing], areas: [Coverage], among: Catalog) -> Bool {
+  every area in areas {
+    every tie: Tie {
+      not (area.holds(tie.device) and among.holds(tie.device) and tie.is_real_in(library))
+    }
   }
-
-  cells = survey.cells(library, area)
-  cell = try cells.first_where(cell => cell.best.size > 1)
-  Tie { device: cell.area.example(), first: cell.best[0], second: cell.best[1] }
 }
 
-// A tie that's found is real, and if none is, the change hasn't made one.
-pub spec fn is_verdict(found: Tie?, before: [Listing], after: [Listing]) -> Bool {
+fn find_among(library: [Listing], areas: [Coverage], among: Catalog) -> Tie? {
+  claim if result is some(tie) {
+    tie.is_real_in(library) and among.holds(tie.device)
+  } else {
+    has_no_ties_in(library, areas, among)
+  }
+
+  for at, area in areas {
+    invariant has_no_ties_in(library, areas[..at], among)
+
+    cells = survey.cells(library, area, among, :examples)
+    cell = cells.first_where(cell => cell.best.size > 1) else continue
+    return Tie { device: cell.area.example(), first: cell.best[0], second: cell.best[1] }
+  }
+
+  none
+}
+
+// Finds a tie on any device, and on one that was sold if it can.
+fn find_in(library: [Listing], areas: [Coverage], sold: Catalog) -> Tie? {
+  tie = try find_among(library, areas, catalog.of_everything())
+  if sold.has(tie.device) { tie } else { find_among(library, areas, sold) else tie }
+}
+
+// A tie that's found is real, and is on a sold device if the change has given any of those a tie.
+// If none is found, the change hasn't made one.
+pub spec fn is_verdict(found: Tie?, before: [Listing], after: [Listing], sold: Catalog) -> Bool {
   if found is some(tie) {
     tie.is_real_in(after)
+      and (sold.holds(tie.device)
+        or not has_no_ties(before)
+        or every other: Tie { not (sold.holds(other.device) and other.is_real_in(after)) })
   } else {
     has_no_ties(after) or not has_no_ties(before)
   }
 }
 
-pub fn after_adding(library: [Listing], added: Listing) -> Tie? {
-  claim is_verdict(result, library, library + [added])
+pub fn after_adding(library: [Listing], added: Listing, sold: Catalog) -> Tie? {
+  claim is_verdict(result, library, library + [added], sold)
 
-  find_in(library + [added], added.coverage.value)
+  find_in(library + [added], [added.coverage.value], sold)
 }
 
-pub fn after_removing(library: [Listing], removed: Listing) -> Tie? {
-  claim is_verdict(result, library, without(library, removed))
+pub fn after_removing(library: [Listing], removed: Listing, sold: Catalog) -> Tie? {
+  claim is_verdict(result, library, without(library, removed), sold)
 
-  find_in(library.filter(manual => manual != removed), removed.coverage.value)
+  find_in(library.filter(manual => manual != removed), [removed.coverage.value], sold)
 }
 
 // A swap may be safe when neither of its halves would be on its own.
-pub fn after_replacing(library: [Listing], removed: Listing, added: Listing) -> Tie? {
-  claim is_verdict(result, library, without(library, removed) + [added])
+pub fn after_replacing(
+  library: [Listing],
+  removed: Listing,
+  added: Listing,
+  sold: Catalog,
+) -> Tie? {
+  claim is_verdict(result, library, without(library, removed) + [added], sold)
 
   changed = library.filter(manual => manual != removed) + [added]
-  find_in(changed, added.coverage.value) else find_in(changed, removed.coverage.value)
+  find_in(changed, [added.coverage.value, removed.coverage.value], sold)
 }
