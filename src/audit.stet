@@ -31,6 +31,25 @@ pub fn gaps(
   merging.merge(uncovered.map(cell => cell.area))
 }
 
+// One of the devices that `gaps` would describe, which is quicker to find than all of them.
+pub fn gap_example(library: [Listing], scope: Coverage, among: Catalog) -> Device? {
+  claim if result is some(device) {
+    scope.holds(device)
+      and among.holds(device)
+      and not any manual in library { manual.coverage.holds(device) }
+  } else {
+    every device: Device {
+      if scope.holds(device) and among.holds(device) {
+        any manual in library { manual.coverage.holds(device) }
+      }
+    }
+  }
+
+  cells = survey.cells(library, scope, among, :examples)
+  cell = try cells.first_where(cell => cell.best.is_empty())
+  cell.area.example()
+}
+
 pub spec fn is_reached(library: [Listing], id: Text, among: Catalog) -> Bool {
   any manual in library {
     manual.id == id

@@ -15,12 +15,14 @@ pub fn upload(title: Str, conditions: Str) -> Reply {
   writer().post("/manuals?title={title}&filename={title}.txt&{conditions}", title, :text)
 }
 
-pub fn publish(id: Str) -> Reply { editor().post("/manuals/{id}/publish", "") }
+pub fn publish(id: Str, query: Str = "") -> Reply {
+  editor().post("/manuals/{id}/publish?{query}", "")
+}
 
-pub fn remove(id: Str) -> Reply { editor().delete("/manuals/{id}") }
+pub fn remove(id: Str, query: Str = "") -> Reply { editor().delete("/manuals/{id}?{query}") }
 
-pub fn replace_manual(old_id: Str, new_id: Str) -> Reply {
-  editor().post("/manuals/{new_id}/publish?replaces={old_id}", "")
+pub fn replace_manual(old_id: Str, new_id: Str, query: Str = "") -> Reply {
+  publish(new_id, "replaces={old_id}&{query}")
 }
 
 pub fn add_product(conditions: Str) -> Reply { editor().post("/products?{conditions}", "") }

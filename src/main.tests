@@ -527,7 +527,7 @@ test "awkward names and extreme dates and versions mean the same when they're se
 
 test "after any history and a power loss, every reply is the model's" (
   first: [Sketch; 6],
-  steps: [(Sketch?, Step); 8],
+  steps: [(Sketch?, Step, Bool); 8],
   products: [Sketch?; 2],
   is_simple: Bool,
 ) {
@@ -539,9 +539,9 @@ test "after any history and a power loss, every reply is the model's" (
       model.take_step(:upload(if is_simple { Sketch { models: drawn.models } } else { drawn }))
     }
 
-    for (product, step) in steps {
+    for (product, step, allows_gap) in steps {
       if product is some(drawn) { model.toggle_product(drawn) }
-      model.take_step(step)
+      model.take_step(step, allows_gap)
     }
 
     power_loss()
@@ -747,7 +747,6 @@ test "a list has just the names that were meant, or is refused if one of them is
       } else {
         expected = json.object().put(field, Set.of(meant).keys().sorted()).finish()
         expect report.json_at("gaps") == "[{expected}]" and uploaded.json_at("coverage") == expected
-        expect remove(uploaded.text_at("id")).status() == 204
         if field == "except_models" {
           expect product.json_at("coverage") == `{"models":["x1"]}`
         } else {
@@ -755,6 +754,7 @@ test "a list has just the names that were meant, or is refused if one of them is
         }
 
         expect remove_product(product.text_at("id")).status() == 204
+        expect remove(uploaded.text_at("id")).status() == 204
       }
 
       expect writer().get("/manuals").int_at("manuals.size") == 0
@@ -1005,5 +1005,85 @@ test "a replacement's tie is sold even if only the manual that it removes covers
     _ = sold("models=x1")
     refused = replace_manual(both, copy_of_x2)
     expect refused.json_at("tie.sold") == "true" and refused.text_at("tie.device.model") == "x1"
+  })
+}
+
+// The model and the region of the device that a change was refused for, which has one of P's dates.
+fn uncovered_television(refused: Reply) -> (Text, Text) {
+  expect refused.status() == 409 and refused.text_at("error") == "would_uncover"
+  expect refused.text_at("device.made") >= "2023-01-01"
+  (refused.text_at("device.model"), refused.text_at("device.region"))
+}
+
+test "a sold device keeps its last manual, unless an editor allows the gap" {
+  with_server(() => {
+    (p, q) = sell_televisions()
+    base = published("base", "models=tv43,tv55&regions=de,uk,us")
+    unknown = anonymous().get("/manual?model=z9&region=jp&made=2024-06-01&version=1")
+    uncovered = anonymous().get("/manual?model=tv55&region=jp&made=2024-06-01&version=1")
+    expect uncovered.status() == 404 and uncovered.body == unknown.body
+    expect served("tv43", "uk") == "base"
+
+    typo = published("typo", "models=tv-55")
+    recent = published("recent", "models=tv43,tv55&regions=de,uk,us&made_from=2022-01-01")
+    _ = held("british", "models=tv43&regions=uk")
+    large = held("large", "models=tv55&regions=uk,us")
+    expect remove(base).status() == 204  // The tv55 in jp had no manual before, either.
+
+    before = writer().get("/manuals").body
+    expect uncovered_television(remove(recent)) is ("tv43" | "tv55", "de" | "us")
+    expect uncovered_television(replace_manual(recent, large)) is ("tv43", "de" | "us")
+      | ("tv55", "de")
+    expect writer().get("/manuals").body == before and served("tv43", "de") == "recent"
+
+    // This replacement would cause both a gap and a tie.
+    american = upload("american", "regions=us")
+    expect american.status() == 202 and american.json_at("tie.sold") == "true"
+    for query in ["", "allow_gap=true"] {
+      refused = replace_manual(recent, american.text_at("id"), query)
+      expect refused.status() == 409 and refused.text_at("error") == "tie"
+      tied = [refused.text_at("tie.manuals.0"), refused.text_at("tie.manuals.1")]
+      expect tied.sorted() == [typo, american.text_at("id")]
+        and refused.json_at("tie.sold") == "false"
+    }
+
+    expect replace_manual(recent, large, "allow_gap=true").status() == 204
+    expect served("tv43", "de") is none
+    expect gaps("sold=true&regions=de")
+      == `[{"models":["tv43","tv55"],"regions":["de"],"made_from":"2023-01-01"}]`
+
+    expect uncovered_television(remove(large)) is ("tv55", "us")
+    expect [p, q, p].map(id => remove_product(id).status()) == [204, 204, 404]
+    expect gaps("sold=true") == "[]" and remove(large).status() == 204
+    newest = upload("z9", "models=z9")
+    expect newest.status() == 201 and has_no_warning(newest)
+  })
+}
+
+test "`allow_gap` takes no value but true" {
+  with_server(() => {
+    _ = sold("models=x1")
+    (first, second) = (published("first", "models=x1"), held("second", "models=x1"))
+    for value in ["=1", "=false", "=TRUE", "=", "", "=true&allow_gap=true"] {
+      for reply in [
+        remove(first, "allow_gap{value}"),
+        replace_manual(first, second, "allow_gap{value}"),
+      ] {
+        expect reply.status() == 400 and reply.text_at("field") == "allow_gap"
+      }
+    }
+
+    expect remove(first).text_at("error") == "would_uncover"  // A held upload covers nothing.
+    expect remove(first, "allow_gap=true").status() == 204 and served("x1", "eu") is none
+    expect publish(second, "allow_gap=true").status() == 204
+  })
+}
+
+test "when a sold device's two manuals are removed together, one of them stays" {
+  with_server(() => {
+    _ = sold("models=x1&regions=eu")
+    ids = [published("general", ""), published("x1", "models=x1")]
+    statuses = simulate(only: [], () => tasks.map_index(2, at => remove(ids[at]).status()))
+    expect statuses.sorted() == [204, 409] and served("x1", "eu") is not none
   })
 }

@@ -8,7 +8,7 @@ import server/verbs { Verbs }
 import ./access { Editor, Writer }
 import ./conditions { Conditions, CoverageView, DeviceView }
 import ./ranking { Listing }
-import ./state { database, Document, Label, Manual, State, Status }
+import ./state { database, Document, Label, Manual, Refusal, State, Status }
 import ./strict
 import ./ties { Tie }
 
@@ -142,14 +142,33 @@ fn upload(
   )
 }
 
-data Refusal is Json { error: Text, message: Text, tie: TieView }
-
-fn refusal(state: State, tie: Tie) -> http.Response {
-  message = "That would leave a device with two equally good manuals."
-  http.json(409, json.encode(Refusal { error: "tie", message, tie: TieView.of(state, tie) }))
+data RefusalView is Json {
+  error: Text,
+  message: Text,
+  tie: TieView? = none,
+  device: DeviceView? = none,
 }
 
-data Publishing { replaces: Text? }
+fn RefusalView.of(state: State, refusal: Refusal) -> RefusalView {
+  match refusal {
+    :tie(tie) => RefusalView {
+      error: "tie",
+      message: "That would leave a device with two equally good manuals.",
+      tie: TieView.of(state, tie),
+    }
+    :would_uncover(device) => RefusalView {
+      error: "would_uncover",
+      message: "That would leave a sold device with no manual. To do it anyway, add allow_gap=true.",
+      device: DeviceView.of(device),
+    }
+  }
+}
+
+fn reply_to_change(state: State, refusal: Refusal?) -> http.Response {
+  http.json(409, json.encode(RefusalView.of(state, refusal else return http.empty(204))))
+}
+
+data Publishing { replaces: Text?, allow_gap: strict.Yes? }
 Publishing is http.Query { null_is_none = false }
 
 fn publish(
@@ -159,21 +178,28 @@ fn publish(
   sent: Publishing,
   body: http.Body,
 ) -> http.Response {
-  strict.refuse_unknown(request, ["replaces"])
+  strict.refuse_unknown(request, ["replaces", "allow_gap"])
   strict.refuse_body(body)
   database.write(request, editor, (state, _) => {
-    if state.publish(id, sent.replaces) is some(tie) {
-      refusal(state, tie)
-    } else {
-      http.empty(204)
-    }
+    refusal = state.publish(id, sent.replaces, allows_gap: sent.allow_gap is not none)
+    reply_to_change(state, refusal)
   })
 }
 
-fn remove(editor: Editor, request: Request, id: Str, body: http.Body) -> http.Response {
-  strict.refuse_unknown(request, [])
+data Removing { allow_gap: strict.Yes? }
+Removing is http.Query { null_is_none = false }
+
+fn remove(
+  editor: Editor,
+  request: Request,
+  id: Str,
+  sent: Removing,
+  body: http.Body,
+) -> http.Response {
+  strict.refuse_unknown(request, ["allow_gap"])
   strict.refuse_body(body)
   database.write(request, editor, (state, _) => {
-    if state.remove(id) is some(tie) { refusal(state, tie) } else { http.empty(204) }
+    refusal = state.remove(id, allows_gap: sent.allow_gap is not none)
+    reply_to_change(state, refusal)
   })
 }

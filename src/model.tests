@@ -34,11 +34,24 @@ fn point_in(device: json.Node) -> Point {
   )
 }
 
-// Publishes `wanted` unless that has a tie, and checks that the reply names one if so.
-fn Model.try_to_publish(edit self, wanted: [Int], reply: Reply) -> Bool {
+// Publishes `wanted` unless that has a tie or a gap that isn't allowed, and checks that the reply
+// names one if so.
+fn Model.try_to_publish(edit self, wanted: [Int], allows_gap: Bool, reply: Reply) -> Bool {
   if points.all(point => @best(wanted, point).size <= 1) {
-    @published = wanted
-    return true
+    lost = points.filter(point => {
+      is_sold(@products, point)
+        and not @best(@published, point).is_empty()
+        and @best(wanted, point).is_empty()
+    })
+
+    if allows_gap or lost.is_empty() {
+      @published = wanted
+      return true
+    }
+
+    expect reply.text_at("error") == "would_uncover"
+    expect lost.has(point_in(json.parse(reply.json_at("device")).root()))
+    return false
   }
 
   example = point_in(json.parse(reply.json_at("tie.device")).root())
@@ -66,22 +79,23 @@ pub fn Model.toggle_product(edit self, drawn: Sketch) {
   }
 }
 
-pub fn Model.take_step(edit self, step: Step) {
+pub fn Model.take_step(edit self, step: Step, allows_gap: Bool = false) {
+  query = if allows_gap { "allow_gap=true" } else { "" }
   match step {
     :upload(drawn) => {
       number = @uploads.size
       reply = upload("{number}", drawn.query())
       @uploads.push(drawn)
       @ids.push(reply.text_at("id"))
-      is_published = @try_to_publish(@published + [number], reply)
+      is_published = @try_to_publish(@published + [number], allows_gap, reply)
       expect reply.status() == if is_published { 201 } else { 202 }
       if not is_published { @held.push(number) }
     }
     :publish(number, replaces) => {
       reply = if replaces is some(other) {
-        replace_manual(@id(other), @id(number))
+        replace_manual(@id(other), @id(number), query)
       } else {
-        publish(@id(number))
+        publish(@id(number), query)
       }
 
       if not @held.has(number) {
@@ -91,18 +105,21 @@ pub fn Model.take_step(edit self, step: Step) {
         expect reply.text_at("error")
           == if @held.has(other) { "not_published" } else { "not_found" }
       } else {
-        is_done =
-          @try_to_publish(@published.filter(each => replaces != each) + [Int(number)], reply)
+        is_done = @try_to_publish(
+          @published.filter(each => replaces != each) + [Int(number)],
+          allows_gap,
+          reply,
+        )
         expect reply.status() == if is_done { 204 } else { 409 }
         if is_done { @held.retain(each => each != number) }
       }
     }
     :remove(number) => {
-      reply = remove(@id(number))
+      reply = remove(@id(number), query)
       if not (@published + @held).has(number) {
         expect reply.status() == 404
       } else {
-        is_done = @try_to_publish(@published.filter(each => each != number), reply)
+        is_done = @try_to_publish(@published.filter(each => each != number), allows_gap, reply)
         expect reply.status() == if is_done { 204 } else { 409 }
         @held.retain(each => each != number)
       }

@@ -4,6 +4,7 @@ import server/attachments
 import server/saved_state { Tx }
 import server/store
 import ./access
+import ./audit
 import ./catalog { Catalog }
 import ./coverage { Coverage, Device }
 import ./ranking { Listing }
@@ -118,6 +119,43 @@ spec fn State.prefers_sold(self, tie: Tie, added: Text?, removed: Text?) -> Bool
   }
 }
 
+// That change would take the last manual of a device that was sold.
+spec fn State.would_uncover(self, device: Device, added: Text?, removed: Text?) -> Bool {
+  @sells(device) and @covers(device) and not any manual: Listing {
+    @would_publish(manual, added, removed) and manual.coverage.holds(device)
+  }
+}
+
+// Why an editor's change wasn't made.
+pub type Refusal = tie(Tie) | would_uncover(Device)
+
+// The refusal's example is real. A gap is only the reason if it wasn't allowed and there's no tie.
+spec fn State.justifies(
+  self,
+  refusal: Refusal,
+  added: Text?,
+  removed: Text?,
+  allows_gap: Bool,
+) -> Bool {
+  match refusal {
+    :tie(tie) => @would_have(tie, added, removed) and @prefers_sold(tie, added, removed)
+    :would_uncover(device) => {
+      not allows_gap
+        and @would_uncover(device, added, removed)
+        and if @has_no_ties() {
+          every tie: Tie { not @would_have(tie, added, removed) }
+        }
+    }
+  }
+}
+
+// Every sold device that had a manual still has one.
+spec fn State.keeps_customers_of(self, before: State) -> Bool {
+  every device: Device {
+    if before.sells(device) and before.covers(device) { @covers(device) }
+  }
+}
+
 pub proof fn a_new_library_has_no_ties() { claim State {}.has_no_ties() }
 
 // The manuals that customers can be sent.
@@ -202,17 +240,25 @@ pub fn State.add(edit self, upload: Listing, document: Document) -> Tie? {
   tie
 }
 
-// Publishes a held upload, and removes the manual that it replaces, if any. If that would cause a
-// tie, it changes nothing and returns the tie.
-pub fn State.publish(edit self, id: Str, replaces: Text?) -> Tie? {
-  claim if (old self).has_no_ties() { @has_no_ties() }
+// A sold device that would have no manual if `removed` were gone and `added` were published.
+fn State.device_left_out(self, removed: Listing, added: [Listing]) -> Device? {
+  changed = @published().filter(manual => manual != removed) + added
+  audit.gap_example(changed, removed.coverage.value, @catalog())
+}
 
-  // It's refused only if it names the wrong manuals, or with a real tie, and then nothing changes.
+// Publishes a held upload, and removes the manual that it replaces, if any. If that would cause a
+// tie, or a gap that isn't allowed, it changes nothing and returns the reason.
+pub fn State.publish(edit self, id: Str, replaces: Text?, allows_gap: Bool) -> Refusal? {
+  claim if (old self).has_no_ties() { @has_no_ties() }
+  claim allows_gap or @keeps_customers_of(old self)
+
+  // It's refused only if it names the wrong manuals, or for a real reason, and then nothing
+  // changes.
   claim succeeds
     == ((old self).status_of(id) is some(:held)
       and if replaces is some(old_id) { (old self).status_of(old_id) is some(:published) })
-  claim if succeeds and result is some(tie) {
-    (old self).would_have(tie, id, replaces) and (old self).prefers_sold(tie, id, replaces)
+  claim if succeeds and result is some(refusal) {
+    (old self).justifies(refusal, id, replaces, allows_gap)
   }
 
   claim if fails or result is not none { identical(self, old self) }
@@ -241,31 +287,33 @@ pub fn State.publish(edit self, id: Str, replaces: Text?) -> Tie? {
       fail error.conflict("Only a published manual can be replaced.", code: "not_published")
     }
 
-    tie = ties.after_replacing(
-      @published(),
-      replaced.listing(old_id),
-      manual.listing(id),
-      @catalog(),
-    )
-    if tie is not none { return tie }
+    (removed, added) = (replaced.listing(old_id), manual.listing(id))
+    if ties.after_replacing(@published(), removed, added, @catalog()) is some(tie) {
+      return :tie(tie)
+    }
+
+    if not allows_gap and @device_left_out(removed, [added]) is some(device) {
+      return :would_uncover(device)
+    }
+
     @manuals.remove(old_id)
-  } else {
-    tie = ties.after_adding(@published(), manual.listing(id), @catalog())
-    if tie is not none { return tie }
+  } else if ties.after_adding(@published(), manual.listing(id), @catalog()) is some(tie) {
+    return :tie(tie)
   }
 
   @manuals.put(id, Manual { ..manual, status: :published })
   none
 }
 
-// Removes a manual, unless it's needed to settle a tie, which it then returns.
-pub fn State.remove(edit self, id: Str) -> Tie? {
+// Removes a manual, unless that would cause a tie, or a gap that isn't allowed.
+pub fn State.remove(edit self, id: Str, allows_gap: Bool) -> Refusal? {
   claim if (old self).has_no_ties() { @has_no_ties() }
+  claim allows_gap or @keeps_customers_of(old self)
 
-  // It's refused only if there's no such manual, or with a real tie, and then nothing changes.
+  // It's refused only if there's no such manual, or for a real reason, and then nothing changes.
   claim succeeds == ((old self).manuals.row(id) is not none)
-  claim if succeeds and result is some(tie) {
-    (old self).would_have(tie, none, id) and (old self).prefers_sold(tie, none, id)
+  claim if succeeds and result is some(refusal) {
+    (old self).justifies(refusal, none, id, allows_gap)
   }
 
   claim if fails or result is not none { identical(self, old self) }
@@ -278,8 +326,11 @@ pub fn State.remove(edit self, id: Str) -> Tie? {
 
   manual = error.found(@manuals.get(id))
   if manual.status is :published {
-    tie = ties.after_removing(@published(), manual.listing(id), @catalog())
-    if tie is not none { return tie }
+    removed = manual.listing(id)
+    if ties.after_removing(@published(), removed, @catalog()) is some(tie) { return :tie(tie) }
+    if not allows_gap and @device_left_out(removed, []) is some(device) {
+      return :would_uncover(device)
+    }
   }
 
   @manuals.remove(id)

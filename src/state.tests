@@ -1,4 +1,4 @@
-import ./sketch { Sketch, Step, best_at, point_of, points }
+import ./sketch { Sketch, Step, best_at, is_sold, point_of, points }
 
 fn document() -> Document {
   Document {
@@ -15,51 +15,76 @@ fn product() -> Product {
   Product { coverage: Frozen.of(Sketch { models: 1 }.coverage()) }
 }
 
-// Moves the model on to `wanted`, unless that has a tie, and checks that the program agreed.
-fn follow(edit published: List<Int>, wanted: [Int], uploads: [Sketch], tie: Tie?) {
+// Moves the model on to `wanted`, unless that has a tie or takes the last manual of a device in
+// `protected`, and checks that the program agreed.
+fn follow(
+  edit published: List<Int>,
+  wanted: [Int],
+  uploads: [Sketch],
+  protected: [Sketch],
+  refusal: Refusal?,
+) {
   library = wanted.map(id => uploads[id])
-  if tie is some(found) {
+  lost = points.filter(point => {
+    is_sold(protected, point)
+      and published.any(id => uploads[id].covers(point))
+      and not library.any(manual => manual.covers(point))
+  })
+
+  if refusal is some(:tie(found)) {
     best = best_at(library, point_of(found.device))
     best_ids = best.map(at => "{wanted[at.to_int() else panic("the model's ids are positions")]}")
     expect found.first.id != found.second.id
     expect best_ids.has(found.first.id) and best_ids.has(found.second.id)
+    return
+  }
+
+  expect points.all(point => best_at(library, point).size <= 1)
+  if refusal is some(:would_uncover(device)) {
+    expect lost.has(point_of(device))
   } else {
-    expect points.all(point => best_at(library, point).size <= 1)
+    expect lost.is_empty()
     published = wanted
   }
 }
 
-test "any history of changes goes as the model says" (steps: [Step; 16]) {
+test "any history of changes goes as the model says" (
+  steps: [(Step, Bool); 16],
+  products: [Sketch; 2],
+) {
   var state = State {}, uploads = List<Sketch>(), published = List<Int>()
-  for step in steps {
+  for id, drawn in products {
+    state.add_product("{id}", Product { coverage: Frozen.of(drawn.coverage()) })
+  }
+
+  for (step, allows_gap) in steps {
+    protected = products.filter(_ => not allows_gap)
     match step {
       :upload(drawn) => {
         id = uploads.size
         uploads.push(drawn)
         tie = state.add(Listing { id: "{id}", coverage: Frozen.of(drawn.coverage()) }, document())
-        follow(edit published, published + [id], uploads, tie)
+        follow(
+          edit published,
+          published + [id],
+          uploads,
+          protected,
+          tie.map(found => Refusal.tie(found)),
+        )
       }
       :publish(id, replaces) => {
-        tie = state.publish("{id}", replaces.map(old_id => "{old_id}")) catch _ {
+        refusal = state.publish("{id}", replaces.map(old_id => "{old_id}"), allows_gap) catch _ {
           is_held = state.manuals.has("{id}") and not published.has(id)
           expect not is_held or (replaces is some(old_id) and not published.has(old_id))
           continue
         }
 
-        follow(
-          edit published,
-          published.filter(other => replaces != other) + [Int(id)],
-          uploads,
-          tie,
-        )
+        wanted = published.filter(other => replaces != other) + [Int(id)]
+        follow(edit published, wanted, uploads, protected, refusal)
       }
       :remove(id) => if state.manuals.has("{id}") {
-        follow(
-          edit published,
-          published.filter(other => other != id),
-          uploads,
-          state.remove("{id}"),
-        )
+        wanted = published.filter(other => other != id)
+        follow(edit published, wanted, uploads, protected, state.remove("{id}", allows_gap))
       }
     }
 
