@@ -96,3 +96,24 @@ test "a page of conflicts comes in time when each rival's overlap is cut into ma
   expect page.held[0].conflicts.map(conflict => conflict.overlap.size)
     == List.filled(rival_count, 200)
 }
+
+// A full catalog, whose products each have a few models and regions, and a range of dates.
+fn full_catalog() -> Catalog {
+  products = List.filled_by(2_000, at => {
+    regions = names.list_of(List.filled_by(3, next => "r{(at + next * 7) % 20}"))
+    made = Span { from: at, before: 3_000 + at }
+    Frozen.of(Coverage { ..family("m{at}-", 3), regions: :only(Frozen.of(regions)), made })
+  })
+
+  Catalog { products }
+}
+
+fn library_of(size: Int, area_at: fn(Int) -> Coverage) -> List<Listing> {
+  List.filled_by(size, at => Listing { id: "{at}", coverage: Frozen.of(area_at(at)) })
+}
+
+test "manuals for every product aren't compared with the whole catalog after each cut" {
+  library = library_of(2_000, at => for_version(coverage.everything(), at))
+  sold = full_catalog()
+  expect tasks.isolated(limits: cpu(250ms), () => audit.unreachable(library, sold)).is_empty()
+}

@@ -102,6 +102,16 @@ fn Patch.narrow(self) -> (List<Listing>, List<Listing>) {
   (ranking.innermost(covering), crossing)
 }
 
+// Returns products that have the patch's sold devices. The first has one of them, and with
+// `needs_all`, each does. Sifting them after every cut would be slow where the cuts rule out few.
+fn Patch.products(self, needs_all: Bool) -> Frozen<Catalog> {
+  if not needs_all and @among.products.first() is some(first) and first.overlaps(@area) {
+    return @among
+  }
+
+  Frozen.of(@among.near(@area))
+}
+
 // Surveys the area's devices that are `among` a catalog's. It halves the area again and again,
 // until no manual's edge crosses any piece, and no product's crosses one that the focus wants.
 pub fn cells(
@@ -153,12 +163,13 @@ pub fn cells(
       }
     }
 
-    nearby = Frozen.of(patch.among.near(patch.area))
-    product = nearby.products.first() else continue
-    is_all_sold = patch.area.is_inside(product.value)
     (best, crossing) = patch.narrow()
     proof narrowing_twice(patch.area, crossing + best, patch.candidates, library)
-    if crossing.is_empty() and (is_all_sold or not focus.wants(best)) {
+    is_wanted = focus.wants(best)
+    nearby = patch.products(needs_all: crossing.is_empty() and is_wanted)
+    product = nearby.products.first() else continue
+    is_all_sold = patch.area.is_inside(product.value)
+    if crossing.is_empty() and (is_all_sold or not is_wanted) {
       proof rivals_are_best(Cell { area: patch.area, best }, library)
       sold_part = if is_all_sold { patch.area } else { patch.area.intersection(product.value) }
       done.push(Cell { area: sold_part, best })
