@@ -1,6 +1,6 @@
 // Cutting a set of devices in two. Any cut gives a survey the right answer, so the choice of one
 // only decides how long it takes and how many pieces it ends with.
-import ./coverage { Coverage, Device, Span, lies_inside, share_a_device }
+import ./coverage { Coverage, Device, Span, all_dates, all_versions, lies_inside, share_a_device }
 import ./names { Names }
 
 type Cut = models(Names) | regions(Names) | made(Int) | version(Int)
@@ -150,4 +150,25 @@ pub fn halve(area: Coverage, crossing: [Frozen<Coverage>]) -> (Coverage, Coverag
   }
 
   best
+}
+
+// Cuts an area whose pieces will later be cut into products. It only cuts a range of dates or
+// versions for a manual that has all of the area's models and regions. Otherwise each product would
+// be cut at the edges of thousands of manuals that don't apply to it.
+pub fn halve_by_names_first(area: Coverage, crossing: [Frozen<Coverage>]) -> (Coverage, Coverage) {
+  require not crossing.is_empty()
+  proved require every manual in crossing { crosses(manual.value, area) }
+  claim are_halves(result.0, result.1, area)
+  claim never panics
+
+  general = crossing.filter(
+    manual => area.models.is_inside(manual.models) and area.regions.is_inside(manual.regions)
+  )
+  if not general.is_empty() { return halve(area, general) }
+
+  halve(area, crossing.map(manual => Frozen.of(Coverage {
+    ..manual.value,
+    made: all_dates,
+    versions: all_versions,
+  })))
 }

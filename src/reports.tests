@@ -117,3 +117,18 @@ test "manuals for every product aren't compared with the whole catalog after eac
   sold = full_catalog()
   expect tasks.isolated(limits: cpu(250ms), () => audit.unreachable(library, sold)).is_empty()
 }
+
+test "a product isn't cut at the edges of manuals for other models or regions" {
+  by_model = each(true, false)
+  library = library_of(2_000, at => {
+    own = family("other{at}-", 1)
+    for_version(
+      if by_model { own } else { Coverage { ..coverage.everything(), regions: own.models } },
+      at,
+    )
+  })
+
+  sold = full_catalog()
+  found = tasks.isolated(limits: cpu(2s), () => audit.gaps(library, coverage.everything(), sold))
+  expect Set.of(found) == Set.of(sold.products.map(product => product.value))
+}

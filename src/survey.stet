@@ -176,6 +176,8 @@ pub fn cells(
     } else {
       (a, b) = if crossing.is_empty() {
         cuts.halve(patch.area, nearby.products)
+      } else if is_wanted and not is_all_sold {
+        cuts.halve_by_names_first(patch.area, crossing.map(manual => manual.coverage))
       } else {
         cuts.halve(patch.area, crossing.map(manual => manual.coverage))
       }
