@@ -102,13 +102,13 @@ fn Patch.narrow(self) -> (List<Listing>, List<Listing>) {
   (ranking.innermost(covering), crossing)
 }
 
-// Returns products that have the patch's sold devices. The first has one of them, and with
-// `needs_all`, each does. Sifting them after every cut would be slow where the cuts rule out few.
-fn Patch.products(self, needs_all: Bool) -> Frozen<Catalog> {
-  if not needs_all and @among.products.first() is some(first) and first.overlaps(@area) {
-    return @among
-  }
+const products_to_try = 100
 
+// Returns products that have the patch's sold devices, and with `needs_all`, only products that
+// have some. Sifting them after every cut would be slow, so it waits until few of them do.
+fn Patch.products(self, needs_all: Bool) -> Frozen<Catalog> {
+  tried = @among.products.first_items(products_to_try)
+  if not needs_all and tried.any(product => product.overlaps(@area)) { return @among }
   Frozen.of(@among.near(@area))
 }
 
@@ -167,7 +167,7 @@ pub fn cells(
     proof narrowing_twice(patch.area, crossing + best, patch.candidates, library)
     is_wanted = focus.wants(best)
     nearby = patch.products(needs_all: crossing.is_empty() and is_wanted)
-    product = nearby.products.first() else continue
+    product = nearby.products.first_where(each => each.overlaps(patch.area)) else continue
     is_all_sold = patch.area.is_inside(product.value)
     if crossing.is_empty() and (is_all_sold or not is_wanted) {
       proof rivals_are_best(Cell { area: patch.area, best }, library)
