@@ -1,5 +1,7 @@
 // The devices that were really sold.
 import ./coverage { Coverage, Device, lies_inside, share_a_device }
+import ./cuts
+import ./merging
 
 // The products may overlap or repeat.
 pub data Catalog { products: List<Frozen<Coverage>> }
@@ -51,6 +53,35 @@ pub fn Catalog.near(self, area: Coverage) -> Catalog {
   }
 
   Catalog { products }
+}
+
+// The area's share of each product.
+pub fn Catalog.parts_of(self, area: Coverage) -> List<Coverage> {
+  claim every device: Device {
+    merging.hold(result, device) == (area.holds(device) and @holds(device))
+  }
+
+  @near(area).products.map(product => area.intersection(product.value))
+}
+
+// Describes the area's sold devices again, as products that don't overlap and can't be joined.
+pub fn Catalog.tidied_in(self, area: Coverage) -> Catalog {
+  claim every device: Device {
+    result.holds(device) == (area.holds(device) and @holds(device))
+  }
+
+  var pieces = List<Coverage>(), waiting: List<(Coverage, Catalog)> = [(area, @near(area))]
+  while waiting.pop() is some((part, nearby)) {
+    if nearby.products.size <= 1 {
+      pieces += nearby.parts_of(part)
+    } else {
+      (a, b) = cuts.halve_by_names_first(part, nearby.products)
+      waiting.push((b, nearby.near(b)))
+      waiting.push((a, nearby.near(a)))
+    }
+  }
+
+  Catalog { products: merging.merge(pieces).map(piece => Frozen.of(piece)) }
 }
 
 // The models that a manual names and that no product has, which may have been mistyped.

@@ -95,6 +95,7 @@ pub fn Coverage.intersection(self, other: Coverage) -> Coverage {
     result.holds(device) == (@holds(device) and other.holds(device))
   }
 
+  if @is_inside(other) { return self }
   Coverage {
     models: @models.intersection(other.models),
     regions: @regions.intersection(other.regions),

@@ -152,9 +152,9 @@ pub fn halve(area: Coverage, crossing: [Frozen<Coverage>]) -> (Coverage, Coverag
   best
 }
 
-// Cuts an area whose pieces will later be cut into products. It only cuts a range of dates or
-// versions for a manual that has all of the area's models and regions. Otherwise each product would
-// be cut at the edges of thousands of manuals that don't apply to it.
+// Cuts an area whose pieces will each be shown with their products. It only cuts a range of dates
+// or versions for a manual that has all of the area's models and regions. Otherwise each product
+// would be cut at the edges of thousands of manuals that don't apply to it.
 pub fn halve_by_names_first(area: Coverage, crossing: [Frozen<Coverage>]) -> (Coverage, Coverage) {
   require not crossing.is_empty()
   proved require every manual in crossing { crosses(manual.value, area) }

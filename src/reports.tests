@@ -132,3 +132,14 @@ test "a product isn't cut at the edges of manuals for other models or regions" {
   found = tasks.isolated(limits: cpu(2s), () => audit.gaps(library, coverage.everything(), sold))
   expect Set.of(found) == Set.of(sold.products.map(product => product.value))
 }
+
+test "products that overlap are sorted out once, and not again for each gap" {
+  library = library_of(500, at => for_version(coverage.everything(), at * 2))
+  batches = List.filled_by(2_000, at => {
+    Frozen.of(Coverage { ..family("m", 3), made: Span { from: at, before: at + 10 } })
+  })
+
+  sold = Catalog { products: batches }
+  found = tasks.isolated(limits: cpu(250ms), () => audit.gaps(library, coverage.everything(), sold))
+  expect found.size == 500 and found.all(gap => gap.made == Span { from: 0, before: 2_009 })
+}

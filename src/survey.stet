@@ -104,16 +104,15 @@ fn Patch.narrow(self) -> (List<Listing>, List<Listing>) {
 
 const products_to_try = 100
 
-// Returns products that have the patch's sold devices, and with `needs_all`, only products that
-// have some. Sifting them after every cut would be slow, so it waits until few of them do.
-fn Patch.products(self, needs_all: Bool) -> Frozen<Catalog> {
+// Returns products that have the patch's sold devices. Sifting them after every cut would be slow,
+// so it waits until few of them have any.
+fn Patch.products(self) -> Frozen<Catalog> {
   tried = @among.products.first_items(products_to_try)
-  if not needs_all and tried.any(product => product.overlaps(@area)) { return @among }
-  Frozen.of(@among.near(@area))
+  if tried.any(product => product.overlaps(@area)) { @among } else { Frozen.of(@among.near(@area)) }
 }
 
 // Surveys the area's devices that are `among` a catalog's. It halves the area again and again,
-// until no manual's edge crosses any piece, and no product's crosses one that the focus wants.
+// until no manual's edge crosses any piece.
 pub fn cells(
   library: [Listing],
   area: Coverage,
@@ -135,8 +134,9 @@ pub fn cells(
 
   claim never panics
 
+  products = if focus is :examples { among } else { among.tidied_in(area) }
   var done = List<Cell>()
-  var waiting: List<Patch> = [Patch { area, candidates: library, among: Frozen.of(among) }]
+  var waiting: List<Patch> = [Patch { area, candidates: library, among: Frozen.of(products) }]
   while waiting.pop() is some(patch) {
     // Finished cells are right, no patch has lost a manual or a product that it needs, and no
     // device is missed.
@@ -163,23 +163,26 @@ pub fn cells(
       }
     }
 
+    nearby = patch.products()
+    product = nearby.products.first_where(each => each.overlaps(patch.area)) else continue
     (best, crossing) = patch.narrow()
     proof narrowing_twice(patch.area, crossing + best, patch.candidates, library)
-    is_wanted = focus.wants(best)
-    nearby = patch.products(needs_all: crossing.is_empty() and is_wanted)
-    product = nearby.products.first_where(each => each.overlaps(patch.area)) else continue
-    is_all_sold = patch.area.is_inside(product.value)
-    if crossing.is_empty() and (is_all_sold or not is_wanted) {
+    needs_every_product = focus.wants(best) and not patch.area.is_inside(product.value)
+    if crossing.is_empty() {
       proof rivals_are_best(Cell { area: patch.area, best }, library)
-      sold_part = if is_all_sold { patch.area } else { patch.area.intersection(product.value) }
-      done.push(Cell { area: sold_part, best })
-    } else {
-      (a, b) = if crossing.is_empty() {
-        cuts.halve(patch.area, nearby.products)
-      } else if is_wanted and not is_all_sold {
-        cuts.halve_by_names_first(patch.area, crossing.map(manual => manual.coverage))
+      parts: List<Coverage> = if needs_every_product {
+        nearby.parts_of(patch.area)
       } else {
-        cuts.halve(patch.area, crossing.map(manual => manual.coverage))
+        [patch.area.intersection(product.value)]
+      }
+
+      done += parts.map(part => Cell { area: part, best })
+    } else {
+      edges = crossing.map(manual => manual.coverage)
+      (a, b) = if needs_every_product {
+        cuts.halve_by_names_first(patch.area, edges)
+      } else {
+        cuts.halve(patch.area, edges)
       }
 
       candidates = crossing + best
@@ -205,9 +208,11 @@ pub fn effort(library: [Listing], area: Coverage, among: Catalog) -> Int {
   for_manuals = library.sum(manual => effort_for(manual.coverage.value, area))
   if among.products.any(product => area.is_inside(product.value)) { return for_manuals }
 
-  // Each manual's part of the area may be cut into the products.
-  parts = 1 + library.count(manual => manual.coverage.overlaps(area))
-  for_manuals + parts * among.products.sum(product => effort_for(product.value, area))
+  // Each manual's part of the area may be cut into the products. Tidying them is like ten more.
+  parts = 10 + library.count(manual => manual.coverage.overlaps(area))
+  for_manuals + among.products.sum(product => {
+    effort_for(product.value, area) * if product.overlaps(area) { parts } else { 1 }
+  })
 }
 
 proof fn narrowing_twice(area: Coverage, few: [Listing], more: [Listing], library: [Listing]) {
