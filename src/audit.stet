@@ -45,6 +45,9 @@ pub fn gap_example(library: [Listing], scope: Coverage, among: Catalog) -> Devic
     }
   }
 
+  // A new edition usually covers all that the old one did, and then there's no need for a survey.
+  if library.any(manual => scope.is_inside(manual.coverage.value)) { return none }
+
   cells = survey.cells(library, scope, among, :examples)
   cell = try cells.first_where(cell => cell.best.is_empty())
   cell.area.example()
