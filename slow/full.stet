@@ -1,0 +1,6 @@
+// Runs test/run.stet with a full library, which takes over a minute to upload.
+//   stet build
+//   PROGRAM=$PWD/tmp/main DATA=$(mktemp -d) URL=http://127.0.0.1:8080 stet run slow/full.stet
+import ../test/run
+
+fn main() { run.run(run.most_manuals) }
