@@ -34,16 +34,20 @@ pub fn Catalog.example_in(self, area: Coverage) -> Device? {
   area.intersection(product.value).example()
 }
 
+spec fn Catalog.is_near(self, area: Coverage) -> Bool {
+  every product in @products {
+    share_a_device(product.value, area)
+      and (@products.size == 1 or not lies_inside(area, product.value))
+  }
+}
+
 // Keeps the products that have some of the area's devices, or just one if that has them all.
 pub fn Catalog.near(self, area: Coverage) -> Catalog {
   claim every device: Device {
     if area.holds(device) { result.holds(device) == @holds(device) }
   }
 
-  claim every product in result.products {
-    share_a_device(product.value, area)
-      and (result.products.size == 1 or not lies_inside(area, product.value))
-  }
+  claim result.is_near(area)
 
   var products = List<Frozen<Coverage>>()
   for product in @products {
@@ -72,6 +76,14 @@ pub fn Catalog.tidied_in(self, area: Coverage) -> Catalog {
 
   var pieces = List<Coverage>(), waiting: List<(Coverage, Catalog)> = [(area, @near(area))]
   while waiting.pop() is some((part, nearby)) {
+    invariant every device: Device {
+      (area.holds(device) and @holds(device))
+        == (merging.hold(pieces, device)
+          or any next in waiting { next.0.holds(device) and next.1.holds(device) })
+    }
+
+    invariant every next in waiting { next.1.is_near(next.0) }
+
     if nearby.products.size <= 1 {
       pieces += nearby.parts_of(part)
     } else {

@@ -152,6 +152,18 @@ pub fn halve(area: Coverage, crossing: [Frozen<Coverage>]) -> (Coverage, Coverag
   best
 }
 
+fn has_all_names(manual: Coverage, area: Coverage) -> Bool {
+  area.models.is_inside(manual.models) and area.regions.is_inside(manual.regions)
+}
+
+// The same models and regions, with any date and any version.
+fn names_alone(manual: Coverage) -> Coverage {
+  claim lies_inside(manual, result)
+  claim result.models == manual.models and result.regions == manual.regions
+
+  Coverage { ..manual, made: all_dates, versions: all_versions }
+}
+
 // Cuts an area whose pieces will each be shown with their products. It only cuts a range of dates
 // or versions for a manual that has all of the area's models and regions. Otherwise each product
 // would be cut at the edges of thousands of manuals that don't apply to it.
@@ -161,14 +173,11 @@ pub fn halve_by_names_first(area: Coverage, crossing: [Frozen<Coverage>]) -> (Co
   claim are_halves(result.0, result.1, area)
   claim never panics
 
-  general = crossing.filter(
-    manual => area.models.is_inside(manual.models) and area.regions.is_inside(manual.regions)
-  )
+  general = crossing.filter(manual => has_all_names(manual.value, area))
   if not general.is_empty() { return halve(area, general) }
 
-  halve(area, crossing.map(manual => Frozen.of(Coverage {
-    ..manual.value,
-    made: all_dates,
-    versions: all_versions,
-  })))
+  widened = crossing.map(manual => Frozen.of(names_alone(manual.value)))
+  prove every manual in widened { share_a_device(manual.value, area) }
+  prove every manual in widened { not area.is_inside(manual.value) }
+  halve(area, widened)
 }

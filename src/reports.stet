@@ -216,6 +216,7 @@ fn Unreachable.of(state: State, filter: Filter) -> Unreachable {
 
   hidden = audit.unreachable(library, among).map(manual => {
     trial = audit.try_out(library, manual, among)
+    prove manual.coverage.holds(manual.coverage.member())
     reason = if trial is none { Reason.not_sold } else { Reason.overridden }
     Hidden {
       manual: mention(state, manual.id),

@@ -53,6 +53,12 @@ spec fn State.is_published(self, listing: Listing) -> Bool {
     and manual.coverage == listing.coverage
 }
 
+spec fn State.is_held(self, listing: Listing) -> Bool {
+  @manuals.row(listing.id) is some(manual)
+    and manual.status is :held
+    and manual.coverage == listing.coverage
+}
+
 spec fn State.is_best(self, manual: Listing, device: Device) -> Bool {
   @is_published(manual) and manual.coverage.holds(device) and every other: Listing {
     not (@is_published(other) and other.coverage.holds(device) and ranking.beats(other, manual))
@@ -149,10 +155,36 @@ spec fn State.justifies(
   }
 }
 
+// That change would make no tie, and no gap that isn't allowed.
+spec fn State.permits(self, added: Text?, removed: Text?, allows_gap: Bool) -> Bool {
+  (if @has_no_ties() {
+    every tie: Tie { not @would_have(tie, added, removed) }
+  }) and (allows_gap or every device: Device { not @would_uncover(device, added, removed) })
+}
+
 // Every sold device that had a manual still has one.
 spec fn State.keeps_customers_of(self, before: State) -> Bool {
   every device: Device {
     if before.sells(device) and before.covers(device) { @covers(device) }
+  }
+}
+
+// Ties in the state are ties in its list of manuals, before a change and after it.
+proof fn ties_are_the_lists(
+  state: State,
+  before: [Listing],
+  after: [Listing],
+  added: Text?,
+  removed: Text?,
+) {
+  require every listing: Listing { before.has(listing) == state.is_published(listing) }
+  require every listing: Listing {
+    after.has(listing) == state.would_publish(listing, added, removed)
+  }
+
+  claim if state.has_no_ties() { ties.has_no_ties(before) }
+  claim every tie: Tie {
+    state.would_have(tie, added, removed) == tie.is_real_in(after)
   }
 }
 
@@ -218,8 +250,12 @@ pub fn State.add(edit self, upload: Listing, document: Document) -> Tie? {
     and manual.coverage == upload.coverage
     and (manual.status is :held) == (result is not none)
   claim if result is some(tie) { tie.is_real_in((old self).published() + [upload]) }
-  claim if result is some(tie) {
-    @prefers_sold(tie, upload.id, none) or not (old self).has_no_ties()
+
+  // The example was sold, unless no sold device would have a tie.
+  claim if result is some(tie) and (old self).has_no_ties() and not @sells(tie.device) {
+    every other: Tie {
+      not (@sells(other.device) and other.is_real_in((old self).published() + [upload]))
+    }
   }
 
   // The upload is stored as it was sent, under a new id, and every other manual stays as it was.
@@ -240,10 +276,36 @@ pub fn State.add(edit self, upload: Listing, document: Document) -> Tie? {
   tie
 }
 
-// A sold device that would have no manual if `removed` were gone and `added` were published.
-fn State.device_left_out(self, removed: Listing, added: [Listing]) -> Device? {
-  changed = @published().filter(manual => manual != removed) + added
-  audit.gap_example(changed, removed.coverage.value, @catalog())
+// Says why a published manual can't be removed, or replaced by a held `edition`.
+fn State.refusal_to_remove(
+  self,
+  removed: Listing,
+  edition: Listing?,
+  allows_gap: Bool,
+) -> Refusal? {
+  proved require @is_published(removed)
+  proved require if edition is some(added) { @is_held(added) }
+  claim if result is some(refusal) {
+    @justifies(refusal, edition?.id, removed.id, allows_gap)
+  } else {
+    @permits(edition?.id, removed.id, allows_gap)
+  }
+
+  (library, sold) = (@published(), @catalog())
+  var changed = library.filter(manual => manual != removed)
+  if edition is some(added) { changed.push(added) }
+  proof ties_are_the_lists(self, library, changed, edition?.id, removed.id)
+
+  found = if edition is some(added) {
+    ties.after_replacing(library, removed, added, sold)
+  } else {
+    ties.after_removing(library, removed, sold)
+  }
+
+  prove ties.is_verdict(found, library, changed, sold)
+  if found is some(tie) { return :tie(tie) }
+  if allows_gap { return none }
+  :would_uncover(try audit.gap_example(changed, removed.coverage.value, sold))
 }
 
 // Publishes a held upload, and removes the manual that it replaces, if any. If that would cause a
@@ -287,21 +349,20 @@ pub fn State.publish(edit self, id: Str, replaces: Text?, allows_gap: Bool) -> R
       fail error.conflict("Only a published manual can be replaced.", code: "not_published")
     }
 
-    (removed, added) = (replaced.listing(old_id), manual.listing(id))
-    if ties.after_replacing(@published(), removed, added, @catalog()) is some(tie) {
-      return :tie(tie)
-    }
-
-    if not allows_gap and @device_left_out(removed, [added]) is some(device) {
-      return :would_uncover(device)
-    }
-
+    refusal = @refusal_to_remove(replaced.listing(old_id), manual.listing(id), allows_gap)
+    if refusal is not none { return refusal }
     @manuals.remove(old_id)
-  } else if ties.after_adding(@published(), manual.listing(id), @catalog()) is some(tie) {
-    return :tie(tie)
+  } else {
+    (library, added) = (@published(), manual.listing(id))
+    proof ties_are_the_lists(self, library, library + [added], id, none)
+    if ties.after_adding(library, added, @catalog()) is some(tie) { return :tie(tie) }
   }
 
   @manuals.put(id, Manual { ..manual, status: :published })
+  prove every listing: Listing {
+    @is_published(listing) == (old self).would_publish(listing, id, replaces)
+  }
+
   none
 }
 
@@ -326,14 +387,15 @@ pub fn State.remove(edit self, id: Str, allows_gap: Bool) -> Refusal? {
 
   manual = error.found(@manuals.get(id))
   if manual.status is :published {
-    removed = manual.listing(id)
-    if ties.after_removing(@published(), removed, @catalog()) is some(tie) { return :tie(tie) }
-    if not allows_gap and @device_left_out(removed, []) is some(device) {
-      return :would_uncover(device)
-    }
+    refusal = @refusal_to_remove(manual.listing(id), none, allows_gap)
+    if refusal is not none { return refusal }
   }
 
   @manuals.remove(id)
+  prove every listing: Listing {
+    @is_published(listing) == (old self).would_publish(listing, none, id)
+  }
+
   none
 }
 

@@ -22,7 +22,7 @@ test "a survey of sold devices has no others, and has each that it wants once" (
   products: [Sketch; 4],
   area: Sketch,
 ) {
-  focus = each(Focus.everything, Focus.gaps)
+  focus = each(Focus.everything, Focus.gaps, Focus.examples)
   library = listings(sketches)
   found = cells(library, area.coverage(), catalog_of(products), focus)
   for point in points {
