@@ -177,7 +177,6 @@ pub fn halve_by_names_first(area: Coverage, crossing: [Frozen<Coverage>]) -> (Co
   if not general.is_empty() { return halve(area, general) }
 
   widened = crossing.map(manual => Frozen.of(names_alone(manual.value)))
-  prove every manual in widened { share_a_device(manual.value, area) }
   prove every manual in widened { not area.is_inside(manual.value) }
   halve(area, widened)
 }

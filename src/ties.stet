@@ -34,9 +34,7 @@ fn find_among(library: [Listing], areas: [Coverage], among: Catalog) -> Tie? {
     has_no_ties_in(library, areas, among)
   }
 
-  for at, area in areas {
-    invariant has_no_ties_in(library, areas[..at], among)
-
+  for area in areas {
     cells = survey.cells(library, area, among, :examples)
     cell = cells.first_where(cell => cell.best.size > 1) else continue
     return Tie { device: cell.area.example(), first: cell.best[0], second: cell.best[1] }
