@@ -45,6 +45,14 @@ fn find_among(library: [Listing], areas: [Coverage], among: Catalog) -> Tie? {
 
 // Finds a tie on any device, and on one that was sold if it can.
 fn find_in(library: [Listing], areas: [Coverage], sold: Catalog) -> Tie? {
+  claim if result is some(tie) {
+    tie.is_real_in(library) and (sold.holds(tie.device) or has_no_ties_in(library, areas, sold))
+  } else {
+    every area in areas {
+      every tie: Tie { not (area.holds(tie.device) and tie.is_real_in(library)) }
+    }
+  }
+
   tie = try find_among(library, areas, catalog.of_everything())
   if sold.has(tie.device) { tie } else { find_among(library, areas, sold) else tie }
 }
