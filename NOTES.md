@@ -61,9 +61,10 @@ None.
   can't tell that an upload is held or what's in the catalog. An unsold device still gets its manual.
 - A gap, an overlap or an example that's sent back in a request means the same devices. But a request's
   head holds 32 KB, so one that lists thousands of names gets 414, and has to be split or narrowed.
-- Lists of thousands of names, and manuals nested a thousand deep, aren't expected. README.md gives the
-  limits.
+- Lists of thousands of names, in a manual or a product, and manuals nested a thousand deep, aren't
+  expected. README.md gives the limits.
 - An upload to a full library gets 409. A change that takes over 10 s to check gets 422. Neither is saved,
   though after a 422 the upload's file takes up disk space until the server is restarted.
 - The catalog holds 2,000 products, counting repeats, and the next gets 409.
-- A report that takes over 30 s gets 504. A manual whose file is missing or cut short on disk gets 503.
+- A report that takes over 30 s gets 504, and one that needs over 256 MiB of memory gets 507.
+- A manual whose file is missing or cut short on disk gets 503.

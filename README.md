@@ -3,7 +3,7 @@
 An HTTP library of product manuals. Each manual covers some models, regions, production dates and
 software versions, and a customer gets the most specific one for their device. An upload that would
 leave any device with two equally good manuals is held. Editors get reports of gaps, conflicts and
-unreachable manuals.
+unreachable manuals, and keep a catalog of the devices that were really sold.
 
 ## Running it
 
@@ -43,15 +43,18 @@ editor publishes it with `replaces`.
 | `GET /manuals`, `/manuals/:id`, `/manuals/:id/file` | writer | Lists, shows and downloads manuals, including held ones |
 | `POST /manuals/:id/publish` | editor | Publishes a held upload. `?replaces=ID` removes another in the same step |
 | `DELETE /manuals/:id` | editor | Removes a manual |
+| `POST /products?CONDITIONS` | editor | Adds those devices to the catalog. `models` is required. 201 with `id` and `coverage` |
+| `GET /products` | writer | Lists the catalog |
+| `DELETE /products/:id` | editor | Removes a product |
 | `GET /reports/gaps?CONDITIONS` | editor | Describes the devices that meet the conditions and have no manual |
 | `GET /reports/conflicts` | editor | Lists held uploads, each with its rivals, where they tie, and an example |
 | `GET /reports/unreachable` | editor | Lists published manuals that no device gets, with an example of what's sent instead |
 
-An editor may do all that a writer may. Publishing and removing answer 204, or 409 with a `tie`, which
-has an example device and its two manuals. `/manuals` and `/reports/conflicts` come in pages: pass
-`limit` (up to 200), and the reply's `next` as `from`. A page that's large or slow to work out ends
-early, so go on until there's no `next`. A write can be retried safely under an `Idempotency-Key`
-header. `/healthz` says whether the server is ready.
+An editor may do all that a writer may. Publishing and removing a manual answer 204, or 409 with a
+`tie`, which has an example device and its two manuals, or with `would_uncover` (below). `/manuals`,
+`/products` and `/reports/conflicts` come in pages: pass `limit` (up to 200), and the reply's `next` as
+`from`. A page that's large or slow to work out ends early, so go on until there's no `next`. A write
+can be retried safely under an `Idempotency-Key` header. `/healthz` says whether the server is ready.
 
 | Condition | Example |
 |-|-|
@@ -78,9 +81,35 @@ Manuals that are nested hundreds deep, each with long lists of models and region
 we've found. With 800 of those a report takes 5 s. With 1,400 it takes 22 s, and a change that touches
 them all gets 422.
 
+## The catalog
+
+A device is **sold** if any product has it. Customers learn nothing from the catalog, and an unsold
+device still gets its manual.
+
+    curl -X POST "$site/products?models=x1,x3&regions=eu" -H "Authorization: Bearer $EDITOR_KEY"
+    curl "$site/reports/gaps?sold=true" -H "Authorization: Bearer $EDITOR_KEY"
+    # {"gaps":[{"models":["x3"],"regions":["eu"]}]}
+
+- **Reports** take `sold=true`, and then count only sold devices. Conflicts still lists every held
+  upload. Each unreachable manual has a `reason`: `overridden`, or else `not_sold`, which has no
+  `example` or `served_instead`.
+- **A tie** counts whether or not its device was sold. Its `sold` is true if some sold device would
+  have a tie, and the example is then one of those.
+- **An upload's reply** warns of `unknown_models`, which its `coverage` names and no product has. That's
+  left out if there are none, or if the catalog is empty.
+- **Removing or replacing a manual** gets 409 `would_uncover`, with a `device`, if a sold device would
+  lose its last manual. Add `allow_gap=true` to do it anyway. That never allows a tie.
+
+The catalog holds 2,000 products. With a full library, and products that each have a few models, a few
+regions and a range of dates, a report with `sold=true` typically takes 1 to 2 s, and a change that
+touches every manual about 1 s. The slowest took 5 s. But a report takes longer once its answer runs
+to tens of megabytes. Thousands of gaps or rivals that each span the whole catalog make millions of
+entries, and that report gets 504 or 507. So do gaps and conflicts if the products each list thousands
+of models. Narrow the report of gaps, or ask without `sold=true`.
+
 ## What's proved, and what's tested
 
-These are proved for every library and device, taking the store's word for its tables. They don't
+These are proved for every library, catalog and device, taking the store's word for its tables. They don't
 say that an answer comes in time: a request that's stopped at a limit gets an error instead.
 
 **Lookups**
@@ -88,22 +117,30 @@ say that an answer comes in time: a request that's stopped at a limit gets an er
 - The manual chosen for a device is published and covers it, and lies strictly inside every other
   published manual that does. One is chosen whenever a published manual covers the device.
 - A lookup's answer, or its refusal, depends only on which document is best for the device. Held
-  uploads make no difference to it, and nor does what else a manual covers.
+  uploads and the catalog make no difference to it, and nor does what else a manual covers.
 
 **Changes**
 - No route can leave a device with two equally good manuals, or change a manual's file or conditions.
-  Only an editor's request can change or remove a stored manual.
+  Only an editor's request can change or remove a stored manual, or change the catalog.
 - An upload is held only with an example device, and publishing it really would give that device a tie.
 - Publishing, replacing and removing are refused only for a manual that's missing or has the wrong
-  status, or with a device and two manuals that really would tie. A refusal changes nothing.
+  status, with a device and two manuals that really would tie, or with a sold device that really would
+  lose its last manual. That last reason is never given if the gap was allowed or there'd be a tie. A
+  refusal changes nothing.
+- Unless the gap is allowed, each of those leaves a manual for every sold device that had one.
+- A tie's example is a sold device if any would have a tie, and `sold` says whether the example is.
 - Otherwise each does what was asked. They and uploads leave every other manual as it was.
+- Adding or removing a product changes no manual and no other product.
 
 **Reports**
+
+With `sold=true`, these are about sold devices alone, and no other is in a gap, an overlap or an example.
 - The gaps contain no covered device, and contain every uncovered one that was asked about.
 - A held upload's conflicts name every rival, each with exactly the devices where it would tie, and
   with one of those as its example.
 - A published manual is reported as unreachable exactly when it's the best for no device. It's shown
-  with its own coverage, a device in that, and the manual that's best for that device.
+  with its own coverage, a device in that, and the manual that's best for that device. It's
+  `not_sold`, with no example, exactly when it covers no sold device.
 - The search behind ties, gaps and unreachable manuals never panics. That the rest of a report
   doesn't is only tested.
 
@@ -119,14 +156,19 @@ tested:
 - which spellings are the same name, and which of two versions is the later
 - that a name that ends in a bare `+` is refused. Drawn spellings of names are sent to each route that
   takes them.
-- that each handler passes on the right values, including the tie in a reply, and that the report of
-  conflicts has each held upload once in its pages. Drawn histories of requests are compared with a
-  model that tries every device of a small world, and what the replies show is sent back.
-- that the headers and bodies that customers are sent give away no held upload and no other model's
-  name. How long a reply takes isn't checked.
+- that each handler passes on the right values, including `sold`, `allow_gap` and the tie or the device
+  in a reply, and that the report of conflicts uses the catalog and has each held upload once in its
+  pages. Drawn histories of requests are compared with a model that tries every device of a small
+  world, and what the replies show is sent back.
+- an upload's `unknown_models`
+- that the headers and bodies that customers are sent give away no held upload, no product and no other
+  model's name. How long a reply takes isn't checked.
 - that gaps don't overlap, and that no two could be joined (they may not be the fewest possible)
 - who may use each route, sending and deleting files, simultaneous requests, and surviving crashes
-- that calls finish, and how fast. Lookups and pages of conflicts are tested in large libraries, by
-  counting steps. The 422 for a slow change is tested with 50 ms in place of 10 s.
+- that calls finish, and how fast. Lookups, pages of conflicts and the search among sold devices are
+  tested in large libraries, by counting steps. The 422 for a slow change is tested with 50 ms in place
+  of 10 s. slow/full.stet runs the built server with a full library and a full catalog, and has to be
+  run by hand.
 
-That the library holds at most 10,000 manuals is checked at every change, and isn't proved.
+That the library holds at most 10,000 manuals, and the catalog 2,000 products, is checked at every
+change, and isn't proved.
