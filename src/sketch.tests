@@ -2,6 +2,7 @@
 // a coverage in that world, and a Point stands for all the devices that no Sketch can tell apart.
 import ./catalog { Catalog }
 import ./coverage { Coverage, Device, Span }
+import ./details { Detail, Details }
 import ./names { Names }
 import ./ranking { Listing }
 
@@ -65,6 +66,33 @@ pub fn is_sold(products: [Sketch], point: Point) -> Bool {
   products.any(product => product.covers(point))
 }
 
+// What a customer says of their device.
+pub data Question { model: Slot, region: Slot, made: Slot?, version: Slot? }
+
+// Those that leave out the date, the version or both.
+pub const partial_questions: List<Question> = List.filled_by(9 * 7, n => {
+  slots: List<(Slot?, Slot?)> =
+    [(none, none), (0, none), (1, none), (2, none), (none, 0), (none, 1), (none, 2)]
+  Question { model: n % 3, region: n / 3 % 3, made: slots[n / 9].0, version: slots[n / 9].1 }
+})
+
+pub fn Question.points(self) -> List<Point> {
+  points.filter(point => {
+    (point.model, point.region) == (@model, @region)
+      and (@made is none or @made == point.made)
+      and (@version is none or @version == point.version)
+  })
+}
+
+// A detail is needed if two devices that fit the question, and differ only in that, get different
+// answers.
+pub fn Question.needed_in(self, library: [Sketch]) -> Detail? {
+  answers = @points().map(point => (point, best_at(library, point)))
+  if answers.any(a => answers.any(b => a.0.version == b.0.version and a.1 != b.1)) { return :made }
+  if answers.any(a => answers.any(b => a.0.made == b.0.made and a.1 != b.1)) { return :version }
+  none
+}
+
 // A product has to list its models.
 pub fn Sketch.as_product(self) -> Sketch { Sketch { ..self, models: (@models - 1) % 3 + 1 } }
 
@@ -100,6 +128,15 @@ pub fn Point.device(self) -> Device {
     region: slot_names[@region],
     made: 9 + @made,
     version: 9 + @version,
+  }
+}
+
+pub fn Question.details(self) -> Details {
+  Details {
+    model: slot_names[@model],
+    region: slot_names[@region],
+    made: @made.map(slot => 9 + slot),
+    version: @version.map(slot => 9 + slot),
   }
 }
 
