@@ -5,6 +5,7 @@ import time
 import unicode
 import server/http
 import ./coverage { Coverage, Device, Span, all_dates, all_versions }
+import ./details { Details }
 import ./names { NameList, Names }
 import ./version { Version }
 
@@ -192,9 +193,22 @@ pub fn CoverageView.of(area: Coverage) -> CoverageView {
   view
 }
 
-// A device as a customer describes it, and as examples show it.
+// A device as a customer describes it. An empty date or version counts as left out.
+pub data DetailsView { model: Name, region: Name, made: time.Date?, version: Version? }
+pub DetailsView is http.Query
+
+pub fn DetailsView.details(self) -> Details {
+  Details {
+    model: @model.key,
+    region: @region.key,
+    made: @made?.day_number(),
+    version: @version?.number,
+  }
+}
+
+// A device as examples show it.
 pub data DeviceView { model: Name, region: Name, made: time.Date, version: Version }
-pub DeviceView is Json, http.Query
+pub DeviceView is Json
 
 pub fn DeviceView.of(device: Device) -> DeviceView {
   // A customer who describes an example as it's shown asks about that very device.

@@ -17,6 +17,8 @@ pub spec fn Details.fit(self, device: Device) -> Bool {
     and (if @version is some(number) { device.version == number })
 }
 
+pub fn Details.are_complete(self) -> Bool { @made is not none and @version is not none }
+
 // A device that fits the details. If any that fits is in the area, then so is this one.
 pub fn Details.example_for(self, area: Coverage) -> Device {
   claim @fit(result)

@@ -1,18 +1,19 @@
 // Proves what a customer's answer doesn't depend on. Nothing calls this code. Each function asks
 // two libraries about the same device, and compares the answers, including a refusal.
 import error
-import ./conditions { DeviceView }
+import ./conditions { DetailsView }
+import ./coverage { Device }
 import ./lookup
 import ./state { Document, State }
 
 type Answer = found(Document) | refused(error.Error)
 
-fn answer(state: State, asked: DeviceView) -> Answer {
+fn answer(state: State, asked: DetailsView) -> Answer {
   :found(lookup.document_in(state, asked) catch refusal { return :refused(refusal) })
 }
 
 // The libraries have the same published manuals, and any held uploads at all.
-pub fn held_uploads_change_no_answer(a: State, b: State, asked: DeviceView) -> ProofOnly<Bool>
+pub fn held_uploads_change_no_answer(a: State, b: State, asked: DetailsView) -> ProofOnly<Bool>
     fails nothing {
   claim result
 
@@ -26,7 +27,7 @@ pub fn held_uploads_change_no_answer(a: State, b: State, asked: DeviceView) -> P
 }
 
 // The libraries have the same manuals, and any catalogs at all.
-pub fn the_catalog_changes_no_answer(a: State, b: State, asked: DeviceView) -> ProofOnly<Bool>
+pub fn the_catalog_changes_no_answer(a: State, b: State, asked: DetailsView) -> ProofOnly<Bool>
     fails nothing {
   claim result
 
@@ -35,15 +36,19 @@ pub fn the_catalog_changes_no_answer(a: State, b: State, asked: DeviceView) -> P
 }
 
 // The same document is best for the device in both libraries, or neither covers it. What else that
-// manual covers may differ, as may all the other manuals.
-pub fn coverage_changes_no_answer(a: State, b: State, asked: DeviceView) -> ProofOnly<Bool>
+// manual covers may differ, as may all the other manuals. If a detail is left out, that goes for
+// each device that fits, and those manuals have the same ids too.
+pub fn coverage_changes_no_answer(a: State, b: State, asked: DetailsView) -> ProofOnly<Bool>
     fails nothing {
   claim result
 
   (first, second) = (answer(a, asked), answer(b, asked))
   proof_only(
-    identical(first, second) or any document: Document {
-      a.sends(document, asked.device()) != b.sends(document, asked.device())
+    identical(first, second) or any device: Device {
+      asked.details().fit(device)
+        and ((any document: Document { a.sends(document, device) != b.sends(document, device) })
+          or (not asked.details().are_complete()
+            and any id: Text { a.serves(id, device) != b.serves(id, device) }))
     }
   )
 }

@@ -71,8 +71,15 @@ pub data Question { model: Slot, region: Slot, made: Slot?, version: Slot? }
 
 // Those that leave out the date, the version or both.
 pub const partial_questions: List<Question> = List.filled_by(9 * 7, n => {
-  slots: List<(Slot?, Slot?)> =
-    [(none, none), (0, none), (1, none), (2, none), (none, 0), (none, 1), (none, 2)]
+  slots: List<(Slot?, Slot?)> = [
+    (none, none),
+    (0, none),
+    (1, none),
+    (2, none),
+    (none, 0),
+    (none, 1),
+    (none, 2),
+  ]
   Question { model: n % 3, region: n / 3 % 3, made: slots[n / 9].0, version: slots[n / 9].1 }
 })
 

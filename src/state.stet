@@ -7,6 +7,7 @@ import ./access
 import ./audit
 import ./catalog { Catalog }
 import ./coverage { Coverage, Device }
+import ./details { Detail, Details }
 import ./ranking { Listing }
 import ./ties { Tie }
 
@@ -213,6 +214,13 @@ pub fn State.catalog(self) -> Catalog {
   claim every device: Device { result.holds(device) == @sells(device) }
 
   Catalog { products: @products.all().values().map(product => product.coverage) }
+}
+
+// Returns a detail that was left out, and that decides which manual the customer should get.
+pub fn State.detail_needed(self, given: Details) -> Detail? {
+  // This saves a full lookup from reading the library twice.
+  if given.are_complete() { return none }
+  given.needed_in(@published())
 }
 
 pub fn State.manual_for(self, device: Device) -> Manual? {
