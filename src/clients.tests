@@ -57,3 +57,18 @@ pub fn title_for(device: Str) -> Text? {
   reply = anonymous().get("/manual/about?{device}")
   if reply.status() == 404 { none } else { reply.text_at("title") }
 }
+
+// What both of the customers' routes answer: a manual's title, "no_manual", or "400" and a field.
+pub fn answer_to(query: Str) -> Text {
+  (sent, about) = (anonymous().get("/manual?{query}"), anonymous().get("/manual/about?{query}"))
+  expect sent.status() == about.status()
+  if sent.status() == 200 {
+    expect about.text_at("title") == sent.body
+    return sent.body
+  }
+
+  expect sent.body == about.body
+  if sent.status() == 400 { return "400 {sent.text_at("field")}" }
+  expect sent.status() == 404
+  sent.text_at("error")
+}

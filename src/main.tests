@@ -9,8 +9,8 @@ import server/scenarios {
 }
 import server/two_worlds
 import ./clients {
-  add_product, editor, gaps, publish, query_at, query_of, remove, remove_product, replace_manual,
-  signed_in, title_for, upload, writer,
+  add_product, answer_to, editor, gaps, publish, query_at, query_of, remove, remove_product,
+  replace_manual, signed_in, title_for, upload, writer,
 }
 import ./model { Extent, Model }
 import ./sketch { Sketch, Step, points }
@@ -274,6 +274,7 @@ test "a customer who asks during a replacement gets one edition or the other" {
         expect replace_manual(first, second).status() == 204
       } else {
         expect served("x1", "eu") is some("first" | "second")
+        expect served("x1", "eu", made: "", version: "") is some("first" | "second")
       }
     }))
   })
@@ -466,6 +467,7 @@ fn use_every_route(model: Str) -> Customer {
   _ = sold("models={model}&regions=eu,us&made_from=2023-01-01")
   _ = remove_product(sold("models={model}"))
   _ = served(model, "eu")
+  _ = answer_to("model={model}&region=us")
   Customer { people: [editor(), writer()] }
 }
 
@@ -549,6 +551,7 @@ test "after any history and a power loss, every reply is the model's" (
 
     model.check_manuals()
     model.check_lookups()
+    model.check_partial_lookups()
     for extent in Extent.all {
       model.check_gaps(extent)
       model.check_conflicts(extent)
@@ -561,8 +564,10 @@ test "after any history and a power loss, every reply is the model's" (
 fn ask_as_a_customer(edit worlds: two_worlds.Worlds, models: [Str]) {
   for model in models {
     for region in ["eu", "us"] {
-      device = "model={model}&region={region}&made=2024-06-01&version=1"
-      worlds.also_get(["/manual?{device}", "/manual/about?{device}"])
+      for rest in ["&made=2024-06-01&version=1", ""] {
+        device = "model={model}&region={region}{rest}"
+        worlds.also_get(["/manual?{device}", "/manual/about?{device}"])
+      }
     }
   }
 }
@@ -575,6 +580,18 @@ test "a customer can't tell that an upload is held" {
     // This one's id and file come after the secret's, so they mustn't count it.
     _ = published("x2", "models=x2")
     ask_as_a_customer(edit worlds, ["x1", "x2", "x3"])
+  })
+}
+
+test "a held upload's dates and versions don't make a customer give theirs" {
+  two_worlds.run(with_server, worlds => {
+    _ = published("x1", "models=x1")
+    _ = worlds.secretly(
+      owner: writer(),
+      outsiders: [anonymous()],
+      () => upload("recent", "made_from=2024-01-01&version_from=1"),
+    )
+    ask_as_a_customer(edit worlds, ["x1", "x2"])
   })
 }
 
@@ -863,6 +880,7 @@ test "whatever fails, an acknowledged product is kept, and a retry doesn't add i
 }
 
 test "a customer can't tell what's in the catalog" {
+  set_time_limit(120s)
   two_worlds.run(with_server, worlds => {
     _ = published("family", "models=x1,x2")
     _ = worlds.secretly(
@@ -1086,21 +1104,6 @@ test "when a sold device's two manuals are removed together, one of them stays" 
     statuses = simulate(only: [], () => tasks.map_index(2, at => remove(ids[at]).status()))
     expect statuses.sorted() == [204, 409] and served("x1", "eu") is not none
   })
-}
-
-// What both of the customers' routes answer: a manual's title, "no_manual", or "400" and a field.
-fn answer_to(query: Str) -> Text {
-  (sent, about) = (anonymous().get("/manual?{query}"), anonymous().get("/manual/about?{query}"))
-  expect sent.status() == about.status()
-  if sent.status() == 200 {
-    expect about.text_at("title") == sent.body
-    return sent.body
-  }
-
-  expect sent.body == about.body
-  if sent.status() == 400 { return "400 {sent.text_at("field")}" }
-  expect sent.status() == 404
-  sent.text_at("error")
 }
 
 const other_details = "made=2024-06-01&version=1"

@@ -2,10 +2,10 @@
 import json
 import server/scenarios { Reply }
 import ./clients {
-  add_product, editor, gaps, publish, query_at, query_of, remove, remove_product, replace_manual,
-  title_for, upload, writer,
+  add_product, answer_to, editor, gaps, publish, query_at, query_of, remove, remove_product,
+  replace_manual, title_for, upload, writer,
 }
-import ./sketch { Point, Sketch, Step, best_at, is_sold, points }
+import ./sketch { Point, Sketch, Step, best_at, is_sold, partial_questions, points }
 
 // An upload's title and contents are its number.
 pub data Model {
@@ -150,6 +150,19 @@ fn sketches_in(list: json.Node) -> List<Sketch> { list.list(area => Sketch.read(
 
 pub fn Model.check_lookups(self) {
   for point in points { expect @found_for(point.query()) == @best(@published, point) }
+}
+
+pub fn Model.check_partial_lookups(self) {
+  library = @published.map(number => @uploads[number])
+  for question in partial_questions {
+    answer = answer_to(question.query())
+    if question.needed_in(library) is some(detail) {
+      expect answer == "400 {detail.name}"
+    } else {
+      found: List<Text> = if answer == "no_manual" { [] } else { [@id(answer.to_int() else -1)] }
+      for point in question.points() { expect found == @best(@published, point) }
+    }
+  }
 }
 
 // A report is about every device, or just those that were sold.

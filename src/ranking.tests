@@ -1,5 +1,6 @@
 import tasks
 import ./coverage { Span }
+import ./details { Details }
 import ./names { Names }
 import ./sketch { Point, Sketch, best_at, ids, listings, points }
 
@@ -99,4 +100,11 @@ test "a lookup is quick however its manuals overlap, and whichever came first" (
   library.insert(position % count, listing("best", best))
   if is_reversed { library.reverse() }
   expect best_in_time(library, best.example()) == ["best"]
+
+  // A lookup without a version first checks whether it's needed.
+  Device { model, region, made, .. } = best.example()
+  given = Details { model, region, made, version: none }
+  needed =
+    tasks.isolated(limits: tasks.Limits { cpu: :total(250ms) }, () => given.needed_in(library))
+  expect needed is some(:version)
 }

@@ -203,6 +203,13 @@ pub fn Point.query(self) -> Text {
   "{names}&made={slot_days[@made]}&version={slot_versions[@version]}"
 }
 
+pub fn Question.query(self) -> Text {
+  var query = "model={slot_names[@model]}&region={slot_names[@region]}"
+  if @made is some(slot) { query.add("&made={slot_days[slot]}") }
+  if @version is some(slot) { query.add("&version={slot_versions[slot]}") }
+  query
+}
+
 const sketches: List<Sketch> = List.filled_by(7 * 7 * 6 * 6, n => Sketch {
   models: n % 7 + 1,
   regions: n / 7 % 7 + 1,
