@@ -4,6 +4,7 @@ import sim
 import tasks
 import server/access_test { Customer }
 import server/request_search
+import server/rules
 import server/scenarios {
   Reply, TestClient, anonymous, as_user, count_files_containing, power_loss, start, wait,
 }
@@ -14,6 +15,7 @@ import ./clients {
 }
 import ./model { Extent, Model }
 import ./sketch { Sketch, Step, points }
+import ./state { fill_library }
 import ./typing { Comma, Typed, written_param }
 
 with scenarios
@@ -647,6 +649,46 @@ test "a change that takes too long to check gets 422, and isn't saved" {
     start([])
     expect writer().get("/manuals?limit=200").body == before
     expect served("x1", "eu") == "general"
+  })
+}
+
+fn fill_saved_library(size: Int) {
+  with saved_state.Store = database.open() {
+    database.change(rules.no_caller(), (state, _) => fill_library(edit state, size))
+    database.close()
+  }
+}
+
+// If it's started with FILL_TO, it first fills the library to that size.
+fn filling_main() -> u8 {
+  if Env.get("FILL_TO")?.to_int() is some(size) {
+    fill_saved_library(size) catch _ { return 1 }
+  }
+
+  main()
+}
+
+test "an upload to a full library gets 409, and isn't saved" {
+  set_time_limit(120s)
+  scenarios.run(filling_main, settings: tokens, () => {
+    _ = published("first", "models=x1")
+    power_loss()
+    start(["FILL_TO=9999"])
+
+    // A held upload takes the last place, and then there's none for either kind.
+    last = held("last", "models=x1")
+    for conditions in ["models=x2", "models=x1"] {
+      refused = upload("extra", conditions)
+      expect refused.status() == 409 and refused.contains("The library is full")
+    }
+
+    expect answer_to("model=x2&region=eu") == "no_manual"
+    expect answer_to("model=m9998&region=eu") == "first"
+
+    // There's room for just one more once an editor removes one.
+    expect remove(last).status() == 204
+    _ = published("next", "models=x2")
+    expect upload("extra", "models=x3").status() == 409
   })
 }
 

@@ -111,6 +111,16 @@ fn add_held(edit state: State, id: Int) {
   })
 }
 
+// Fills the library with copies of its first manual, each for a model of its own: m1, m2 and so on.
+// That's much quicker than uploading them.
+pub fn fill_library(edit state: State, size: Int) {
+  first = copy (state.manuals.all().values().first() else panic("there's no manual to copy"))
+  for at in state.manuals.size()..size {
+    area = Coverage { ..first.coverage.value, models: :only(Frozen.of(["m{at}"])) }
+    state.manuals.insert("m{at}", Manual { ..first, coverage: Frozen.of(area) })
+  }
+}
+
 test "only an editor can change or remove a stored manual" {
   role = each(0, access.editor_role)
   is_editor = role == access.editor_role
