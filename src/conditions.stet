@@ -231,6 +231,16 @@ pub fn DeviceView.device(self) -> Device {
   }
 }
 
+// The lookup that gives each of the view's fields under the same name.
+spec fn DeviceView.sent_back(self) -> DetailsView {
+  DetailsView { model: @model, region: @region, made: @made, version: @version }
+}
+
+// An example that's shown, and then sent back in a lookup, is about that device and no other.
+pub proof fn a_shown_device_reads_back(shown: Device, device: Device) {
+  claim DeviceView.of(shown).sent_back().details().fit(device) == (device == shown)
+}
+
 // A coverage that's shown, and then sent back as conditions, is accepted and has the same devices.
 pub proof fn a_shown_coverage_reads_back(area: Coverage, device: Device) {
   claim CoverageView.of(area).sent_back().coverage().holds(device) == area.holds(device)

@@ -1,7 +1,7 @@
 // What a customer knows about their device, and whether that's enough to choose its manual.
 import time
-import ./coverage { Coverage, Device, all_dates, all_versions }
-import ./ranking { Listing }
+import ./coverage { Coverage, Device, Span, all_dates, all_versions }
+import ./ranking { Listing, is_best }
 import ./version
 
 pub data Details { model: Text, region: Text, made: time.DayNumber?, version: version.Number? }
@@ -15,6 +15,25 @@ pub spec fn Details.fit(self, device: Device) -> Bool {
     and device.region == @region
     and (if @made is some(day) { device.made == day })
     and (if @version is some(number) { device.version == number })
+}
+
+// Both devices may be the customer's, and they differ in nothing but this detail.
+pub spec fn Details.fit_both(self, a: Device, b: Device, detail: Detail) -> Bool {
+  @fit(a) and @fit(b) and match detail {
+    :made => a.version == b.version
+    :version => a.made == b.made
+  }
+}
+
+// That detail alone can decide whether some manual is the best.
+pub spec fn Details.lack(self, detail: Detail, library: [Listing]) -> Bool {
+  any manual in library {
+    any a: Device {
+      any b: Device {
+        @fit_both(a, b, detail) and is_best(library, manual, a) and not is_best(library, manual, b)
+      }
+    }
+  }
 }
 
 pub fn Details.are_complete(self) -> Bool { @made is not none and @version is not none }
@@ -39,11 +58,73 @@ pub fn Details.example_for(self, area: Coverage) -> Device {
 // There's no need to rank the manuals. If one that may apply has only some dates, then so has any
 // that overrides it. So a device in it gets a manual that it wouldn't get with another date.
 pub fn Details.needed_in(self, library: [Listing]) -> Detail? {
+  claim (result is some(:made)) == @lack(:made, library)
+  claim (result is some(:version)) == (@lack(:version, library) and not @lack(:made, library))
+  claim if result is none {
+    every manual in library {
+      every a: Device {
+        every b: Device {
+          if @fit(a) and @fit(b) { manual.coverage.holds(a) == manual.coverage.holds(b) }
+        }
+      }
+    }
+  }
+
   possible = library.filter(manual => manual.coverage.has(@example_for(manual.coverage.value)))
-  if @made is none and possible.any(manual => manual.coverage.made != all_dates) { return :made }
-  if @version is none and possible.any(manual => manual.coverage.versions != all_versions) {
+  prove every manual in library {
+    every device: Device {
+      if @fit(device) and manual.coverage.holds(device) { possible.has(manual) }
+    }
+  }
+
+  if @made is none
+      and possible.first_where(each => each.coverage.made != all_dates) is some(dated) {
+    proof a_range_decides(self, library, dated, @example_for(dated.coverage.value), :made)
+    return :made
+  }
+
+  if @version is none
+      and possible.first_where(each => each.coverage.versions != all_versions) is some(versioned) {
+    proof a_range_decides(
+      self,
+      library,
+      versioned,
+      @example_for(versioned.coverage.value),
+      :version,
+    )
     return :version
   }
 
   none
+}
+
+// The device's best manual lies inside this one, so it isn't the best outside this one's range.
+proof fn a_range_decides(
+  given: Details,
+  library: [Listing],
+  manual: Listing,
+  device: Device,
+  detail: Detail,
+) {
+  require library.has(manual), given.fit(device), manual.coverage.holds(device)
+  require match detail {
+    :made => given.made is none and manual.coverage.made != all_dates
+    :version => given.version is none and manual.coverage.versions != all_versions
+  }
+
+  claim given.lack(detail, library)
+
+  Coverage { made, versions, .. } = manual.coverage.value
+  outside = match detail {
+    :made => Device { ..device, made: end_outside(made, all_dates) }
+    :version => Device { ..device, version: end_outside(versions, all_versions) }
+  }
+
+  prove given.fit_both(device, outside, detail) and not manual.coverage.holds(outside)
+  best = ranking.best_inside(library, manual, device)
+  prove is_best(library, best, device) and not is_best(library, best, outside)
+}
+
+spec fn end_outside(part: Span, all: Span) -> Int {
+  if part.from > all.from { all.from } else { all.before - 1 }
 }

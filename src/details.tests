@@ -1,4 +1,3 @@
-import ./coverage { Span }
 import ./sketch { Sketch, listings, partial_questions }
 
 test "a detail is needed just when the model's best manuals depend on it" (drawn: [Sketch?; 4]) {

@@ -23,19 +23,21 @@ pub fn document_in(state: State, asked: DetailsView) -> Document {
     }
   }
 
-  // One is sent exactly when all the devices that fit have the same one.
-  claim succeeds == any id: Text {
-    every device: Device {
-      if asked.details().fit(device) { state.serves(id, device) }
-    }
-  }
-
-  // So a customer who gives every detail gets a manual if any covers their device.
+  // A customer who gives every detail gets a manual if any covers their device.
   claim every device: Device {
     if asked.details().are_complete() and asked.details().fit(device) {
       succeeds == state.covers(device)
     }
   }
+
+  // They're told that there's no manual exactly when no device that fits has one.
+  claim (fails error.Error { status: 404, .. })
+    == every device: Device { not (asked.details().fit(device) and state.covers(device)) }
+
+  // The only other refusal is for a detail that really decides the answer.
+  claim (fails error.Error { status: 400, .. })
+    == (state.needs(:made, asked.details()) or state.needs(:version, asked.details()))
+  claim succeeds or fails error.Error { status: 400 | 404, .. }
 
   given = asked.details()
   if state.detail_needed(given) is some(detail) {

@@ -3,6 +3,7 @@
 import error
 import ./conditions { DetailsView }
 import ./coverage { Device }
+import ./details { Details }
 import ./lookup
 import ./state { Document, State }
 
@@ -17,6 +18,7 @@ pub fn held_uploads_change_no_answer(a: State, b: State, asked: DetailsView) -> 
     fails nothing {
   claim result
 
+  proof the_same_manuals_need_the_same_details(a, b, asked.details())
   (first, second) = (answer(a, asked), answer(b, asked))
   proof_only(
     identical(first, second) or any id: Text {
@@ -42,6 +44,7 @@ pub fn coverage_changes_no_answer(a: State, b: State, asked: DetailsView) -> Pro
     fails nothing {
   claim result
 
+  proof the_same_manuals_need_the_same_details(a, b, asked.details())
   (first, second) = (answer(a, asked), answer(b, asked))
   proof_only(
     identical(first, second) or any device: Device {
@@ -51,4 +54,12 @@ pub fn coverage_changes_no_answer(a: State, b: State, asked: DetailsView) -> Pro
             and any id: Text { a.serves(id, device) != b.serves(id, device) }))
     }
   )
+}
+
+proof fn the_same_manuals_need_the_same_details(a: State, b: State, given: Details) {
+  claim (a.needs(:made, given) == b.needs(:made, given)
+      and a.needs(:version, given) == b.needs(:version, given))
+    or (not given.are_complete() and any device: Device {
+      given.fit(device) and any id: Text { a.serves(id, device) != b.serves(id, device) }
+    })
 }

@@ -1,5 +1,5 @@
 // Which of the manuals that cover a device are the most specific.
-import ./coverage { Coverage, Device, lies_strictly_inside }
+import ./coverage { Coverage, Device, lies_inside, lies_strictly_inside }
 
 // All that matters about a manual when it's compared with others.
 pub data Listing { id: Text, coverage: Frozen<Coverage> }
@@ -13,6 +13,18 @@ pub spec fn is_best(library: [Listing], manual: Listing, device: Device) -> Bool
   library.has(manual)
     and manual.coverage.holds(device)
     and every other in library { not (other.coverage.holds(device) and beats(other, manual)) }
+}
+
+// For proofs that need a best manual for the device, given any manual that covers it.
+pub spec fn best_inside(library: [Listing], manual: Listing, device: Device) -> Listing {
+  claim result == manual or library.has(result)
+  claim lies_inside(result.coverage.value, manual.coverage.value)
+  claim if manual.coverage.holds(device) { result.coverage.holds(device) }
+  claim every other in library { not (other.coverage.holds(device) and beats(other, result)) }
+
+  last = library.last() else return manual
+  best = best_inside(library[..library.size - 1], manual, device)
+  if last.coverage.holds(device) and beats(last, best) { last } else { best }
 }
 
 fn Listing.overrides(self, other: Listing) -> Bool {

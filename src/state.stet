@@ -90,6 +90,17 @@ pub spec fn State.sends(self, document: Document, device: Device) -> Bool {
   }
 }
 
+// Of two devices that fit the details, and differ only in this one, just one gets some manual.
+pub spec fn State.needs(self, detail: Detail, given: Details) -> Bool {
+  any id: Text {
+    any a: Device {
+      any b: Device {
+        given.fit_both(a, b, detail) and @serves(id, a) and not @serves(id, b)
+      }
+    }
+  }
+}
+
 pub spec fn State.sells(self, device: Device) -> Bool {
   any id: Text {
     @products.row(id) is some(product) and product.coverage.holds(device)
@@ -218,9 +229,32 @@ pub fn State.catalog(self) -> Catalog {
 
 // Returns a detail that was left out, and that decides which manual the customer should get.
 pub fn State.detail_needed(self, given: Details) -> Detail? {
+  claim (result is some(:made)) == @needs(:made, given)
+  claim (result is some(:version)) == (@needs(:version, given) and not @needs(:made, given))
+
+  // If none is needed, the same manuals cover every device that fits.
+  claim if result is none {
+    every manual: Listing {
+      every a: Device {
+        every b: Device {
+          if @is_published(manual) and given.fit(a) and given.fit(b) {
+            manual.coverage.holds(a) == manual.coverage.holds(b)
+          }
+        }
+      }
+    }
+  }
+
   // This saves a full lookup from reading the library twice.
   if given.are_complete() { return none }
-  given.needed_in(@published())
+  library = @published()
+  prove every manual: Listing {
+    every device: Device {
+      ranking.is_best(library, manual, device) == @is_best(manual, device)
+    }
+  }
+
+  given.needed_in(library)
 }
 
 pub fn State.manual_for(self, device: Device) -> Manual? {
