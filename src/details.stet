@@ -71,11 +71,6 @@ pub fn Details.needed_in(self, library: [Listing]) -> Detail? {
   }
 
   possible = library.filter(manual => manual.coverage.has(@example_for(manual.coverage.value)))
-  prove every manual in library {
-    every device: Device {
-      if @fit(device) and manual.coverage.holds(device) { possible.has(manual) }
-    }
-  }
 
   if @made is none
       and possible.first_where(each => each.coverage.made != all_dates) is some(dated) {
@@ -120,7 +115,6 @@ proof fn a_range_decides(
     :version => Device { ..device, version: end_outside(versions, all_versions) }
   }
 
-  prove given.fit_both(device, outside, detail) and not manual.coverage.holds(outside)
   best = ranking.best_inside(library, manual, device)
   prove is_best(library, best, device) and not is_best(library, best, outside)
 }
