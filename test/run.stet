@@ -39,9 +39,25 @@ fn count_held(api: web.Client, report: Url) -> Int {
   }
 }
 
-fn served(api: web.Client, model: Str) -> List<u8> {
-  path: Url = "/manual?model={model}&region=eu&made=2024-06-01&version=100"
+fn fetch(api: web.Client, path: Url) -> List<u8> {
   api.request(path, web.Request { max_body: largest_file }).body
+}
+
+fn served(api: web.Client, model: Str) -> List<u8> {
+  fetch(api, "/manual?model={model}&region=eu&made=2024-06-01&version=100")
+}
+
+// No manual has a range of dates, and just the m-models' have a range of versions.
+fn ask_with_fewer_details(api: web.Client) {
+  if fetch(api, "/manual?model=f3499&region=eu") != "family".bytes
+      or fetch(api, "/manual?model=unknown&region=eu") != "revised".bytes
+      or fetch(api, "/manual?model=m77&region=eu&version=100") != "m77".bytes {
+    panic("a customer who left out a detail got the wrong manual")
+  }
+
+  if api.send("/manual?model=m77&region=eu", web.Request {}).status() != 400 {
+    panic("the version should be needed")
+  }
 }
 
 // Each product has three models of its own, and all have the same regions.
@@ -116,6 +132,8 @@ pub fn run(manual_count: Int) {
   for (model, contents) in [("m77", "m77"), ("f3499", "family"), ("unknown", "revised")] {
     if served(api, model) != contents.bytes { panic("a device got the wrong manual") }
   }
+
+  ask_with_fewer_details(api)
 
   removal = web.Request { method: "DELETE" }
   if api.send("/manuals/{revised}", removal).status() != 409 { panic("sold devices need it") }
