@@ -41,7 +41,7 @@ pub fn document_in(state: State, asked: DetailsView) -> Document {
 
   given = asked.details()
   if state.detail_needed(given) is some(detail) {
-    fail error.with_field(error.bad_request("is needed to find this device's manual"), detail.name)
+    fail error.with_field(error.bad_request("it is needed to find the right manual"), detail.name)
   }
 
   // Every device that fits the details gets the same answer, so any of them will do.
