@@ -25,6 +25,7 @@ listens on `HOST` and `PORT` (127.0.0.1:8080), and keeps its data in the folder 
     upload updated 'models=x1&version_from=2'   # Held: an x1 in the EU on 2.0.0 would have two.
 
     curl "$site/manual?model=X1&region=EU&made=2024-06-01&version=2.1"   # The european manual
+    curl "$site/manual?model=X1&region=EU"                               # The same
     curl "$site/reports/gaps?regions=eu" -H "Authorization: Bearer $EDITOR_KEY"
     # {"gaps":[{"except_models":["x1","x2"],"regions":["eu"]}]}
     curl "$site/reports/conflicts" -H "Authorization: Bearer $EDITOR_KEY"
@@ -37,7 +38,7 @@ editor publishes it with `replaces`.
 
 | Route | Who | What it does |
 |-|-|-|
-| `GET /manual?model&region&made&version` | anyone | Sends the device's manual, or 404 `no_manual` |
+| `GET /manual?model&region&made&version` | anyone | Sends the device's manual, or 404 `no_manual`. `made` and `version` are optional (below) |
 | `GET /manual/about?…` | anyone | Gives that manual's title, filename, size and hash |
 | `POST /manuals?title&filename&CONDITIONS` | writer | Stores the body. 201 if it's published, or 202 with a `tie` if it's held |
 | `GET /manuals`, `/manuals/:id`, `/manuals/:id/file` | writer | Lists, shows and downloads manuals, including held ones |
@@ -64,6 +65,12 @@ can be retried safely under an `Idempotency-Key` header. `/healthz` says whether
 
 A condition that's left out allows anything. A range includes its `from`, but not its `before`.
 
+A lookup may leave out `made`, `version` or both, and an empty one counts as left out. It's answered
+as a full one is, so long as the answer would be the same whatever was left out. Otherwise it gets 400,
+with the `field` to ask the customer for, which is `made` if both matter. So the date is needed just
+when a published manual that fits the other details has a range of dates, and likewise the version.
+With one manual for every r1 and another from version 2, an r1's owner has to give the version.
+
 Percent-encode names as in any query: the model S21+ is `S21%2B`. On every route, a model or a region
 gets 400 if a bare `+` is among the spaces at its end, as in `models=S21+,S22`, since that could mean a
 plus or a space. Before a name or inside one, a bare `+` is a space. So `S21+5G` means "S21 5G", and the
@@ -74,7 +81,8 @@ that. Each part of a version is a whole number, so 1.05 is 1.5 and comes after 1
 firmware that's numbered in decimals.
 
 The library holds 10,000 manuals of up to 256 MiB, and 100 GiB from each uploader. When it's full, a
-lookup takes about 5 ms, and a report or a change that touches every manual typically takes 0.2 s.
+lookup takes about 5 ms, or up to twice that without a date or a version. A report or a change that
+touches every manual typically takes 0.2 s.
 Thousands of manuals with unrelated conditions can leave megabytes of gaps, so narrow that report.
 A request's head holds 32 KB, so a list of thousands of names may get 414.
 Manuals that are nested hundreds deep, each with long lists of models and regions, are the slowest that
@@ -116,8 +124,12 @@ say that an answer comes in time: a request that's stopped at a limit gets an er
 - One manual overrides another exactly when its devices are a strict subset of the other's.
 - The manual chosen for a device is published and covers it, and lies strictly inside every other
   published manual that does. One is chosen whenever a published manual covers the device.
-- A lookup's answer, or its refusal, depends only on which document is best for the device. Held
-  uploads and the catalog make no difference to it, and nor does what else a manual covers.
+- If details are left out, a manual that's sent is the best for every device that fits the rest. A lookup
+  gets 404 exactly when none of those devices is covered, and 400 exactly when two of them, which differ
+  in just one detail, have different best manuals or only one has any. Otherwise it finds a manual.
+- A full lookup's answer, or its refusal, depends only on which document is best for the device. Any other
+  lookup's depends only on which manuals are best for the devices that fit it. Held uploads and the
+  catalog make no difference to either, and nor does what else a manual covers.
 
 **Changes**
 - No route can leave a device with two equally good manuals, or change a manual's file or conditions.
@@ -153,6 +165,8 @@ With `sold=true`, these are about sold devices alone, and no other is in a gap, 
 The proofs start once a request has been read, and stop before the reply is written. The rest is only
 tested:
 - JSON, query strings and dates, and refusing what a route doesn't take
+- that an empty `made` or `version` counts as left out, that a 400's `field` names the detail that was
+  found to be needed, and that `/manual/about` describes what `/manual` sends
 - which spellings are the same name, and which of two versions is the later
 - that a name that ends in a bare `+` is refused. Drawn spellings of names are sent to each route that
   takes them.
@@ -171,4 +185,4 @@ tested:
   run by hand.
 
 That the library holds at most 10,000 manuals, and the catalog 2,000 products, is checked at every
-change, and isn't proved.
+change, and isn't proved. The tests that always run check the 409 that follows each limit.
