@@ -117,63 +117,65 @@ of models. Narrow the report of gaps, or ask without `sold=true`.
 
 ## What's proved, and what's tested
 
-These are proved for every library, catalog and device, taking the store's word for its tables. They don't
-say that an answer comes in time: a request that's stopped at a limit gets an error instead.
+These are proved for every library, catalog and device, assuming that the store gives back what was
+saved. They say that an answer is right, and not that one always comes: a request that hits a limit, a
+damaged file or a panic gets an error instead. Only the search behind ties, gaps and unreachable manuals
+is proved never to panic.
 
 **Lookups**
 - One manual overrides another exactly when its devices are a strict subset of the other's.
 - The manual chosen for a device is published and covers it, and lies strictly inside every other
   published manual that does. One is chosen whenever a published manual covers the device.
-- If details are left out, a manual that's sent is the best for every device that fits the rest. A lookup
-  gets 404 exactly when none of those devices is covered, and 400 exactly when two of them, which differ
-  in just one detail, have different best manuals or only one has any. Otherwise it finds a manual.
-- A full lookup's answer, or its refusal, depends only on which document is best for the device. Any other
-  lookup's depends only on which manuals are best for the devices that fit it. Held uploads and the
-  catalog make no difference to either, and nor does what else a manual covers.
+- If the date or the version is left out, a manual that's chosen is the best whatever they really are.
+  The lookup gets 404 exactly when no device with the given details has a manual. It gets 400 exactly
+  when a missing detail could change which manual is the best, or whether there's one.
+- A customer's answer, or refusal, depends only on which manuals are best for the devices with their
+  details. Held uploads, the catalog and the other devices that those manuals cover make no difference.
 
 **Changes**
 - No route can leave a device with two equally good manuals, or change a manual's file or conditions.
   Only an editor's request can change or remove a stored manual, or change the catalog.
 - An upload is held only with an example device, and publishing it really would give that device a tie.
-- Publishing, replacing and removing are refused only for a manual that's missing or has the wrong
-  status, with a device and two manuals that really would tie, or with a sold device that really would
-  lose its last manual. That last reason is never given if the gap was allowed or there'd be a tie. A
-  refusal changes nothing.
-- Unless the gap is allowed, each of those leaves a manual for every sold device that had one.
+- Publishing, replacing or removing a manual either does what was asked, or is refused and changes
+  nothing. It's refused only if:
+  - a manual that it names is missing or has the wrong status
+  - the example device really would have a tie between the two manuals
+  - there'd be no tie, but a sold device really would lose its last manual, and that gap wasn't allowed
+- No sold device loses its last manual, unless the gap is allowed.
 - A tie's example is a sold device if any would have a tie, and `sold` says whether the example is.
-- Otherwise each does what was asked. They and uploads leave every other manual as it was.
+- Uploading, publishing, replacing or removing a manual leaves every other manual as it was.
 - Adding or removing a product changes no manual and no other product.
 
 **Reports**
 
-With `sold=true`, these are about sold devices alone, and no other is in a gap, an overlap or an example.
+With `sold=true`, "device" here means a sold one, so no unsold device is in a gap, an overlap or an example.
 - The gaps contain no covered device, and contain every uncovered one that was asked about.
 - A held upload's conflicts name every rival, each with exactly the devices where it would tie, and
-  with one of those as its example.
+  with one of those as its example. That the report looks for them among the published manuals, and
+  with `sold=true` among the sold devices, is only tested.
 - A published manual is reported as unreachable exactly when it's the best for no device. It's shown
-  with its own coverage, a device in that, and the manual that's best for that device. It's
-  `not_sold`, with no example, exactly when it covers no sold device.
-- The search behind ties, gaps and unreachable manuals never panics. That the rest of a report
-  doesn't is only tested.
+  with its own coverage, a device in that, and the manual that's best for that device. With
+  `sold=true`, it's `not_sold`, and has no example, exactly when it covers no sold device.
 
 **Conditions**
 - Conditions that have been read cover just the devices that meet them, and are refused only if none does.
 - A coverage, gap or overlap that's shown has the same devices when its fields are given as conditions.
   An example that's shown is the same device when its fields are given in a lookup.
-- A version reads back from its text, and a list has just the names between its commas.
+- A version that's shown is read back as the same version. A list has just the names between its commas.
 
 The proofs start once a request has been read, and stop before the reply is written. The rest is only
 tested:
 - JSON, query strings and dates, and refusing what a route doesn't take
-- that an empty `made` or `version` counts as left out, that a 400's `field` names the detail that was
-  found to be needed, and that `/manual/about` describes what `/manual` sends
+- that a missing or empty `made` or `version` is treated as unknown, and never filled in with a guess
+- that a 400's `field` names the detail that's needed, and that `/manual/about` describes what `/manual`
+  sends
 - which spellings are the same name, and which of two versions is the later
-- that a name that ends in a bare `+` is refused. Drawn spellings of names are sent to each route that
+- that a name that ends in a bare `+` is refused. Random spellings of names are sent to each route that
   takes them.
 - that each handler passes on the right values, including `sold`, `allow_gap` and the tie or the device
-  in a reply, and that the report of conflicts uses the catalog and has each held upload once in its
-  pages. Drawn histories of requests are compared with a model that tries every device of a small
-  world, and what the replies show is sent back.
+  in a reply, and that the report of conflicts has each held upload once in its pages. Random histories
+  of requests are compared with a model that tries every device of a small world, and what the replies
+  show is sent back.
 - an upload's `unknown_models`
 - that the headers and bodies that customers are sent give away no held upload, no product and no other
   model's name. How long a reply takes isn't checked.
