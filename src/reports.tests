@@ -1,3 +1,4 @@
+import random
 import tasks
 import server/attachments
 import ./coverage { Span }
@@ -142,4 +143,101 @@ test "products that overlap are sorted out once, and not again for each gap" {
   sold = Catalog { products: batches }
   found = tasks.isolated(limits: cpu(250ms), () => audit.gaps(library, coverage.everything(), sold))
   expect found.size == 500 and found.all(gap => gap.made == Span { from: 0, before: 2_009 })
+}
+
+fn drawn_names(edit rng: random.Rng, prefix: Str, count: Int, of: Int) -> Names {
+  var drawn = Set<Text>()
+  while drawn.size < count { drawn.add("{prefix}{rng.below(of)}") }
+  :only(Frozen.of(names.list_of(drawn.keys())))
+}
+
+// Fills the catalog with products that each have some of m0 to m999, some of r0 to r199, and up to
+// five years that start in the first twenty.
+fn sell_in_many_countries(edit state: State, model_count: Int = 10, region_count: Int = 100) {
+  var rng = random.new(1)
+  for at in 0..2_000 {
+    from = rng.below(20 * 365)
+    area = Coverage {
+      models: drawn_names(edit rng, "m", model_count, of: 1_000),
+      regions: drawn_names(edit rng, "r", region_count, of: 200),
+      made: Span { from, before: from + 1 + rng.below(5 * 365) },
+      versions: coverage.all_versions,
+    }
+
+    state.add_product("{at}", Product { coverage: Frozen.of(area) })
+  }
+}
+
+fn for_model(number: Int) -> Coverage {
+  Coverage { ..coverage.everything(), models: :only(Frozen.of(["m{number}"])) }
+}
+
+// The devices of one model, in every region, on both sides of each date where its products change.
+fn edge_devices(sold: Catalog, number: Int) -> List<Device> {
+  days = sold.parts_of(for_model(number))
+    .flat_map(part => [part.made.from - 1, part.made.from, part.made.before - 1, part.made.before])
+  days.flat_map(made => {
+    List.filled_by(201, at => Device { model: "m{number}", region: "r{at}", made, version: 0 })
+  })
+}
+
+const sold_only = Filter { sold: strict.Yes {} }
+const ordinary_limits = tasks.Limits { cpu: :total(10s), memory: 256 << 20 }
+
+fn sold_gaps(state: State) -> List<Coverage> {
+  tasks.isolated(limits: ordinary_limits, () => {
+    audit.gaps(state.published(), coverage.everything(), state.catalog())
+  })
+}
+
+fn sold_conflicts(state: State, paging: Paging) -> HeldPage {
+  tasks.isolated(limits: ordinary_limits, () => HeldPage.of(state, paging, sold_only))
+}
+
+test "the gaps come in time when products are sold in many countries and one model has no manual" {
+  set_time_limit(120s)
+  var state = State()
+  for number in 1..1_000 { expect not upload(edit state, for_model(number)) }
+  sell_in_many_countries(edit state)
+
+  found = sold_gaps(state)
+  expect found.all(gap => gap.is_inside(for_model(0)))
+  sold = state.catalog().near(for_model(0))
+  for device in edge_devices(sold, 0) {
+    expect found.count(gap => gap.has(device)) == if sold.has(device) { 1 } else { 0 }
+  }
+
+  expect not upload(edit state, for_model(0))
+  expect sold_gaps(state).is_empty()
+}
+
+test "each page of conflicts comes in time when products are sold in many countries" {
+  set_time_limit(120s)
+  var state = State()
+  for area in [coverage.everything(), for_model(1)] {
+    expect not upload(edit state, area) and upload(edit state, area)
+  }
+
+  sell_in_many_countries(edit state)
+  expect sold_gaps(state).is_empty()
+
+  first = sold_conflicts(state, Paging { limit: 1 })
+  second = sold_conflicts(state, Paging { from: try first.next, limit: 1 })
+  expect second.next is none
+  expect (first.held + second.held).map(
+    shown => (shown.manual.id, shown.conflicts.map(conflict => conflict.rival.id))
+  ) == [("00001", ["00000"]), ("00003", ["00002"])]
+
+  for id in ["00001", "00003"] {
+    held = (try state.manuals.get(id)).listing(id)
+    overlap = audit.conflicts(state.published(), held, state.catalog())[0].overlap
+    for number in [0, 1, 999] {
+      sold = state.catalog().near(for_model(number))
+      pieces = overlap.filter(piece => piece.overlaps(for_model(number)))
+      is_tied = (number == 1) == (id == "00003")
+      for device in edge_devices(sold, number) {
+        expect pieces.any(piece => piece.has(device)) == (is_tied and sold.has(device))
+      }
+    }
+  }
 }
