@@ -134,13 +134,18 @@ test "a product isn't cut at the edges of manuals for other models or regions" {
   expect Set.of(found) == Set.of(sold.products.map(product => product.value))
 }
 
-test "products that overlap are sorted out once, and not again for each gap" {
-  library = library_of(500, at => for_version(coverage.everything(), at * 2))
-  batches = List.filled_by(2_000, at => {
+// A full catalog of the same models, whose ranges of dates overlap.
+fn batches() -> Catalog {
+  products = List.filled_by(2_000, at => {
     Frozen.of(Coverage { ..family("m", 3), made: Span { from: at, before: at + 10 } })
   })
 
-  sold = Catalog { products: batches }
+  Catalog { products }
+}
+
+test "products that overlap are sorted out once, and not again for each gap" {
+  library = library_of(500, at => for_version(coverage.everything(), at * 2))
+  sold = batches()
   found = tasks.isolated(limits: cpu(250ms), () => audit.gaps(library, coverage.everything(), sold))
   expect found.size == 500 and found.all(gap => gap.made == Span { from: 0, before: 2_009 })
 }
@@ -240,4 +245,69 @@ test "each page of conflicts comes in time when products are sold in many countr
       }
     }
   }
+}
+
+// A few of the catalog's devices. A report on them is short, however hard the rest are to describe.
+type Sliver = one_model | one_region | one_day | a_day_of_each_model | early_days_of_many_versions
+
+fn Sliver.areas(self) -> List<Coverage> {
+  anything = coverage.everything()
+  match self {
+    :one_model => [for_model(7)]
+    :one_region => [Coverage { ..anything, regions: :only(Frozen.of(["r7"])) }]
+    :one_day => [Coverage { ..anything, made: Span { from: 500, before: 501 } }]
+    :a_day_of_each_model => List.filled_by(200, at => {
+      Coverage { ..for_model(at), made: Span { from: at * 30, before: at * 30 + 1 } }
+    })
+    :early_days_of_many_versions => List.filled_by(50, at => {
+      for_version(Coverage { ..anything, made: Span { from: 0, before: 30 } }, at * 2)
+    })
+  }
+}
+
+fn listings_of(areas: [Coverage]) -> List<Listing> { library_of(areas.size, at => areas[at]) }
+
+test "whichever few devices have no manual, the gaps come in time, however products overlap" {
+  set_time_limit(120s)
+  (model_count, region_count) = each((10, 100), (50, 20))
+  missing = listings_of(each(Sliver.all).areas())
+  var state = State()
+  sell_in_many_countries(edit state, model_count, region_count)
+  sold = state.catalog()
+
+  library = listings_of(audit.gaps(missing, coverage.everything()))
+  found =
+    tasks.isolated(limits: ordinary_limits, () => audit.gaps(library, coverage.everything(), sold))
+  expect found.all(gap => missing.any(area => area.coverage.has(gap.example())))
+  for area in missing {
+    device = sold.example_in(area.coverage.value) else continue
+    expect found.count(gap => gap.has(device)) == 1
+  }
+}
+
+test "whatever an upload ties with, its conflicts come in time, however products overlap" {
+  set_time_limit(120s)
+  (model_count, region_count) = each((10, 100), (50, 20))
+  anything = coverage.everything()
+  late = Coverage { ..anything, made: Span { from: 365, before: 10_000 } }
+  (rivals, held): (List<Coverage>, Coverage) = match each(0..3) {
+    0 => ([anything], anything)
+    1 => (List.filled_by(200, at => for_model(at)), late)
+    else => (List.filled_by(5, at => for_version(anything, at)), late)
+  }
+
+  var state = State()
+  for rival in rivals { expect not upload(edit state, rival) }
+  expect upload(edit state, held)
+  sell_in_many_countries(edit state, model_count, region_count)
+  conflicts = sold_conflicts(state, Paging {}).held[0].conflicts
+  expect conflicts.size == rivals.size
+}
+
+test "products that overlap are sorted out once, and not shown again for each rival" {
+  library = library_of(500, at => for_version(coverage.everything(), at * 2))
+  held = Listing { id: "held", coverage: Frozen.of(family("m", 3)) }
+  sold = batches()
+  found = tasks.isolated(limits: cpu(250ms), () => audit.conflicts(library, held, sold))
+  expect found.size == 500 and found.all(conflict => conflict.overlap.size == 1)
 }
