@@ -49,6 +49,7 @@
 - A removal or a replacement that would take a sold device's last manual gets 409 `would_uncover`, with
   one such device, unless it has `allow_gap=true`. A tie is reported first, and is never allowed.
 - `allow_gap=true` allows every gap that its one request makes. It's accepted where there's none.
+- The pieces of a conflict's `overlap` may overlap each other, but only with `sold=true`. Gaps never do.
 - With `sold=true`, every held upload is still listed. One with no conflicts may yet be refused, for a
   tie on an unsold device.
 - `sold` and `allow_gap` get 400 for any value but `true`, including `false` and an empty one.

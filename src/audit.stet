@@ -136,7 +136,7 @@ fn tied_areas(library: [Listing], held: Listing, among: Catalog) -> Map<Text, Li
   }
 
   var tied = Map<Text, List<Coverage>>()
-  cells = survey.cells(library + [held], held.coverage.value, among, :won_by(held))
+  cells = survey.cells(library + [held], held.coverage.value, among, :tied_with(held))
   for at, cell in cells {
     invariant every _, areas in tied { not areas.is_empty() }
     invariant every rival_id: Text {

@@ -89,13 +89,14 @@ test "an upload's conflicts have just the devices where it would tie" (uploads: 
       rivals = best.filter(id => best.size > 1 and id != "{library.size}")
       reported = found.filter(conflict => conflict.overlap.any(area => area.has(point.device())))
       expect reported.map(conflict => conflict.rival_id) == rivals.keys().sorted()
+      expect reported.all(conflict => conflict.overlap.count(area => area.has(point.device())) == 1)
     }
 
     if found.is_empty() { library = with_upload }
   }
 }
 
-test "an upload's conflicts among sold devices have each that would tie, once" (
+test "an upload's conflicts among sold devices have just those that would tie" (
   uploads: [Sketch; 6],
   products: [Sketch; 4],
 ) {
@@ -107,11 +108,8 @@ test "an upload's conflicts among sold devices have each that would tie, once" (
     for point in points {
       best = best_at(with_upload, point)
       rivals = best.filter(id => is_sold(products, point) and best.size > 1 and id != held.id)
-      reported = found.flat_map(conflict => {
-        conflict.overlap.filter(area => area.has(point.device())).map(_ => conflict.rival_id)
-      })
-
-      expect reported == rivals.keys().sorted()
+      reported = found.filter(conflict => conflict.overlap.any(area => area.has(point.device())))
+      expect reported.map(conflict => conflict.rival_id) == rivals.keys().sorted()
     }
 
     if conflicts(listings(library), held).is_empty() { library = with_upload }

@@ -10,15 +10,32 @@ pub data Cell { area: Coverage, best: List<Listing> }
 
 // The devices that a survey has to return in full. Of the others it may return just examples, since
 // cutting every cell into products could multiply the library's size by the catalog's.
-pub type Focus = everything | gaps | won_by(Listing) | examples
+pub type Focus = everything | gaps | tied_with(Listing) | examples
 
 pub fn Focus.wants(self, best: [Listing]) -> Bool {
   match self {
     :everything => true
     :gaps => best.is_empty()
-    :won_by(manual) => best.has(manual)
+    :tied_with(manual) => best.size > 1 and best.has(manual)
     :examples => false
   }
+}
+
+spec fn Focus.asks_for(self, library: [Listing], device: Device) -> Bool {
+  match self {
+    :everything => true
+    :gaps => not any manual in library { manual.coverage.holds(device) }
+    :tied_with(manual) => {
+      is_best(library, manual, device)
+        and any rival: Listing { rival != manual and is_best(library, rival, device) }
+    }
+    :examples => false
+  }
+}
+
+// Whether it may want part of an area, given the best of the manuals that cover all of it.
+fn Focus.may_want(self, best: [Listing]) -> Bool {
+  if self is :tied_with(manual) { best.has(manual) } else { @wants(best) }
 }
 
 // Devices that are still to be surveyed, with the manuals that may be best for one of them and the
@@ -111,8 +128,159 @@ fn Patch.products(self) -> Frozen<Catalog> {
   if tried.any(product => product.overlaps(@area)) { @among } else { Frozen.of(@among.near(@area)) }
 }
 
-// Surveys the area's devices that are `among` a catalog's. It halves the area again and again,
-// until no manual's edge crosses any piece.
+// A cell that's wanted in full, with the products that it's still to be cut into.
+data Plot { cell: Cell, among: Frozen<Catalog> }
+
+spec fn Plot.holds(self, device: Device) -> Bool {
+  @cell.area.holds(device) and @among.holds(device)
+}
+
+fn Plot.parts(self) -> List<Cell> {
+  claim every cell in result { cell.best == @cell.best }
+  claim every device: Device {
+    (any cell in result { cell.area.holds(device) }) == @holds(device)
+  }
+
+  @among.parts_of(@cell.area).map(part => Cell { area: part, best: @cell.best })
+}
+
+// The cells are right, and have no device but the area's sold ones.
+spec fn are_sound(found: [Cell], library: [Listing], area: Coverage, among: Catalog) -> Bool {
+  every cell in found {
+    cell.is_right(library) and every device: Device {
+      if cell.area.holds(device) { area.holds(device) and among.holds(device) }
+    }
+  }
+}
+
+// The plots are right, and have just the area's sold devices that the focus asks for.
+spec fn are_plots_of(
+  plots: [Plot],
+  library: [Listing],
+  area: Coverage,
+  among: Catalog,
+  focus: Focus,
+) -> Bool {
+  (every plot in plots { plot.cell.is_right(library) }) and every device: Device {
+    (any plot in plots { plot.holds(device) })
+      == (area.holds(device) and among.holds(device) and focus.asks_for(library, device))
+  }
+}
+
+// Halves the area again and again, until no manual's edge crosses any piece that has a sold device.
+// Returns the pieces that are wanted, and an example from each of the others.
+fn divide(
+  library: [Listing],
+  area: Coverage,
+  among: Catalog,
+  focus: Focus,
+) -> (List<Plot>, List<Cell>) {
+  claim are_plots_of(result.0, library, area, among, focus)
+  claim are_sound(result.1, library, area, among)
+  claim every device: Device {
+    if area.holds(device) and among.holds(device) and not focus.asks_for(library, device) {
+      any cell in result.1 { cell.stands_for(device, library, focus) }
+    }
+  }
+
+  var plots = List<Plot>(), examples = List<Cell>()
+  var waiting: List<Patch> = [Patch { area, candidates: library, among: Frozen.of(among) }]
+  while waiting.pop() is some(patch) {
+    // Finished cells are right, no patch has lost a manual or a product that it needs, and no
+    // device is missed.
+    invariant are_sound(examples, library, area, among)
+    invariant every plot in plots { plot.cell.is_right(library) }
+    invariant every plot in plots {
+      every device: Device {
+        if plot.holds(device) {
+          area.holds(device) and among.holds(device) and focus.asks_for(library, device)
+        }
+      }
+    }
+
+    invariant every next in waiting { suffice_in(next.area, next.candidates, library) }
+    invariant every next in waiting {
+      every device: Device {
+        if next.area.holds(device) {
+          area.holds(device) and next.among.holds(device) == among.holds(device)
+        }
+      }
+    }
+
+    invariant every device: Device {
+      if area.holds(device) and among.holds(device) {
+        (any next in waiting { next.area.holds(device) })
+          or if focus.asks_for(library, device) {
+            any plot in plots { plot.holds(device) }
+          } else {
+            any cell in examples { cell.stands_for(device, library, focus) }
+          }
+      }
+    }
+
+    nearby = patch.products()
+    product = nearby.products.first_where(each => each.overlaps(patch.area)) else continue
+    (best, crossing) = patch.narrow()
+    proof narrowing_twice(patch.area, crossing + best, patch.candidates, library)
+    if crossing.is_empty() {
+      proof rivals_are_best(Cell { area: patch.area, best }, library)
+      proof a_cell_is_wanted_whole(Cell { area: patch.area, best }, library, focus)
+      if focus.wants(best) {
+        plots.push(Plot { cell: Cell { area: patch.area, best }, among: nearby })
+      } else {
+        examples.push(Cell { area: patch.area.intersection(product.value), best })
+      }
+    } else {
+      edges = crossing.map(manual => manual.coverage)
+      needs_every_product = focus.may_want(best) and not patch.area.is_inside(product.value)
+      (a, b) = if needs_every_product {
+        cuts.halve_by_names_first(patch.area, edges)
+      } else {
+        cuts.halve(patch.area, edges)
+      }
+
+      candidates = crossing + best
+      waiting.push(Patch { area: b, candidates, among: nearby })
+      waiting.push(Patch { area: a, candidates, among: nearby })
+    }
+  }
+
+  (plots, examples)
+}
+
+fn part_count(plots: [Plot]) -> i128 {
+  claim 0 <= result <= 1 << 112
+
+  plots.sum(plot => i128(plot.among.near(plot.cell.area).products.size))
+}
+
+// Finds the plots again, with products that don't overlap. Sorting those out once for all the plots
+// is much quicker than doing it for each, if the plots have the same products.
+//
+// Ties may overlap, so for them this is only a way to make the answer shorter. It returns none if
+// it doesn't, or if it would take longer than cutting the plots into the products as they are.
+fn tidied(
+  plots: [Plot],
+  library: [Listing],
+  area: Coverage,
+  among: Catalog,
+  focus: Focus,
+) -> List<Plot>? {
+  proved require are_plots_of(plots, library, area, among, focus)
+  claim if result is some(found) { are_plots_of(found, library, area, among, focus) }
+
+  nearby = among.near(area)
+  if plots.is_empty() or nearby.products.size <= 1 { return none }
+
+  // A cut takes as long as two parts, and a few cuts for each product are always worth trying.
+  size_to_beat = if focus is :tied_with(_) { some(part_count(plots)) } else { none }
+  max_cuts = size_to_beat.map(size => size / 2 + 4 * i128(nearby.products.size))
+  wanted = Catalog { products: plots.map(plot => Frozen.of(plot.cell.area)) }
+  (found, _) = divide(library, area, try nearby.tidied_in(area, wanted, max_cuts), focus)
+  if size_to_beat is some(size) and part_count(found) > size { none } else { found }
+}
+
+// Surveys the area's devices that are `among` a catalog's. Only the cells of a tie may overlap.
 pub fn cells(
   library: [Listing],
   area: Coverage,
@@ -134,64 +302,9 @@ pub fn cells(
 
   claim never panics
 
-  products = if focus is :examples { among } else { among.tidied_in(area) }
-  var done = List<Cell>()
-  var waiting: List<Patch> = [Patch { area, candidates: library, among: Frozen.of(products) }]
-  while waiting.pop() is some(patch) {
-    // Finished cells are right, no patch has lost a manual or a product that it needs, and no
-    // device is missed.
-    invariant every cell in done { cell.is_right(library) }
-    invariant every cell in done {
-      every device: Device {
-        if cell.area.holds(device) { area.holds(device) and among.holds(device) }
-      }
-    }
-
-    invariant every next in waiting { suffice_in(next.area, next.candidates, library) }
-    invariant every next in waiting {
-      every device: Device {
-        if next.area.holds(device) {
-          area.holds(device) and next.among.holds(device) == among.holds(device)
-        }
-      }
-    }
-
-    invariant every device: Device {
-      if area.holds(device) and among.holds(device) {
-        (any cell in done { cell.stands_for(device, library, focus) })
-          or any next in waiting { next.area.holds(device) }
-      }
-    }
-
-    nearby = patch.products()
-    product = nearby.products.first_where(each => each.overlaps(patch.area)) else continue
-    (best, crossing) = patch.narrow()
-    proof narrowing_twice(patch.area, crossing + best, patch.candidates, library)
-    needs_every_product = focus.wants(best) and not patch.area.is_inside(product.value)
-    if crossing.is_empty() {
-      proof rivals_are_best(Cell { area: patch.area, best }, library)
-      parts: List<Coverage> = if needs_every_product {
-        nearby.parts_of(patch.area)
-      } else {
-        [patch.area.intersection(product.value)]
-      }
-
-      done += parts.map(part => Cell { area: part, best })
-    } else {
-      edges = crossing.map(manual => manual.coverage)
-      (a, b) = if needs_every_product {
-        cuts.halve_by_names_first(patch.area, edges)
-      } else {
-        cuts.halve(patch.area, edges)
-      }
-
-      candidates = crossing + best
-      waiting.push(Patch { area: b, candidates, among: nearby })
-      waiting.push(Patch { area: a, candidates, among: nearby })
-    }
-  }
-
-  done
+  (rough, examples) = divide(library, area, among, focus)
+  plots = tidied(rough, library, area, among, focus) else rough
+  examples + plots.flat_map(plot => plot.parts())
 }
 
 fn name_count(area: Coverage) -> Int { area.models.listed().size + area.regions.listed().size }
@@ -223,4 +336,11 @@ proof fn narrowing_twice(area: Coverage, few: [Listing], more: [Listing], librar
 proof fn rivals_are_best(cell: Cell, library: [Listing]) {
   require are_rivals_for(cell.area, cell.best), suffice_in(cell.area, cell.best, library)
   claim cell.is_right(library)
+}
+
+proof fn a_cell_is_wanted_whole(cell: Cell, library: [Listing], focus: Focus) {
+  require cell.is_right(library)
+  claim every device: Device {
+    if cell.area.holds(device) { focus.asks_for(library, device) == focus.wants(cell.best) }
+  }
 }
