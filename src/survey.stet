@@ -119,13 +119,14 @@ fn Patch.narrow(self) -> (List<Listing>, List<Listing>) {
   (ranking.innermost(covering), crossing)
 }
 
-const products_to_try = 100
+const products_to_try = 16
 
 // Returns products that have the patch's sold devices. Sifting them after every cut would be slow,
 // so it waits until few of them have any.
 fn Patch.products(self) -> Frozen<Catalog> {
   tried = @among.products.first_items(products_to_try)
-  if tried.any(product => product.overlaps(@area)) { @among } else { Frozen.of(@among.near(@area)) }
+  near_count = tried.count(product => product.overlaps(@area))
+  if near_count * 4 > tried.size { @among } else { Frozen.of(@among.near(@area)) }
 }
 
 // A cell that's wanted in full, with the products that it's still to be cut into.
