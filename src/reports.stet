@@ -141,8 +141,13 @@ fn HeldPage.of(
 ) -> HeldPage {
   (library, among) = (state.published(), filter.devices(state))
   length = page_length(state, library, among, paging, max_effort)
+  var count = 0
   page = state.manuals.all().page(paging.from, length, (id, manual) => {
     if manual.status is not :held { return none }
+
+    // The store asks for one more than it returns, just to see whether there's another page.
+    count += 1
+    if count > length { return Held { manual: mention(state, id), conflicts: [] } }
     Held.of(state, library, manual.listing(id), among)
   })
 

@@ -311,3 +311,14 @@ test "products that overlap are sorted out once, and not shown again for each ri
   found = tasks.isolated(limits: cpu(250ms), () => audit.conflicts(library, held, sold))
   expect found.size == 500 and found.all(conflict => conflict.overlap.size == 1)
 }
+
+test "a page of conflicts doesn't wait for those of the next page" {
+  var state = State()
+  for area in [for_model(1), coverage.everything()] {
+    expect not upload(edit state, area) and upload(edit state, area)
+  }
+
+  sell_in_many_countries(edit state)
+  page = tasks.isolated(limits: cpu(50ms), () => HeldPage.of(state, Paging { limit: 1 }, sold_only))
+  expect page.held.map(shown => shown.manual.id) == ["00001"] and page.next is not none
+}
