@@ -131,11 +131,12 @@ pub fn Conditions.coverage(self) -> Coverage {
 }
 
 // The conditions that an upload would give for a coverage, without those that allow anything.
+// Its lists are Frozen, since thousands of a report's entries may have the same one.
 pub data CoverageView is Json {
-  models: NameList? = none,
-  except_models: NameList? = none,
-  regions: NameList? = none,
-  except_regions: NameList? = none,
+  models: Frozen<NameList>? = none,
+  except_models: Frozen<NameList>? = none,
+  regions: Frozen<NameList>? = none,
+  except_regions: Frozen<NameList>? = none,
   made_from: time.Date? = none,
   made_before: time.Date? = none,
   version_from: Version? = none,
@@ -145,10 +146,10 @@ pub data CoverageView is Json {
 // The conditions of a request that gives each of the view's fields under the same name.
 pub spec fn CoverageView.sent_back(self) -> Conditions {
   Conditions {
-    models: @models.map(list => CommaList { list }),
-    except_models: @except_models.map(list => CommaList { list }),
-    regions: @regions.map(list => CommaList { list }),
-    except_regions: @except_regions.map(list => CommaList { list }),
+    models: @models.map(list => CommaList { list: list.value }),
+    except_models: @except_models.map(list => CommaList { list: list.value }),
+    regions: @regions.map(list => CommaList { list: list.value }),
+    except_regions: @except_regions.map(list => CommaList { list: list.value }),
     made_from: @made_from,
     made_before: @made_before,
     version_from: @version_from,

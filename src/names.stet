@@ -147,6 +147,8 @@ pub fn Names.complement(self) -> Names {
 pub fn Names.intersection(self, other: Names) -> Names {
   claim every name: Text { result.holds(name) == (@holds(name) and other.holds(name)) }
 
+  // Many areas may each have a part of one product, and those parts can share its list.
+  if other.is_inside(self) { return other }
   match (self, other) {
     (:only(mine), _) => :only(Frozen.of(mine.filter(name => other.has(name))))
     (_, :only(theirs)) => :only(Frozen.of(theirs.filter(name => @has(name))))

@@ -1,4 +1,5 @@
 // The routes that report on the library to editors.
+import error
 import json { Json }
 import server/http { Request }
 import server/verbs { Verbs }
@@ -18,6 +19,14 @@ pub fn add_routes(edit router: http.Router<Text>) {
   router.read("GET /reports/gaps", gaps)
   router.read("GET /reports/conflicts", conflicts)
   router.read("GET /reports/unreachable", unreachable)
+}
+
+// Writing a long report's JSON takes more CPU time than a request may use outside `database.read`.
+fn reply_with<T: Json + Owned>(
+  request: Request,
+  report: pure fn(State) -> T fails error.Error,
+) -> http.Response {
+  database.read(request, state => http.json_of(200, report(state)))
 }
 
 // Which devices a report is about.
@@ -61,11 +70,11 @@ fn Gaps.of(state: State, scope: Coverage, filter: Filter) -> Gaps {
   Gaps { gaps: views_of(audit.gaps(state.published(), scope, filter.devices(state))) }
 }
 
-fn gaps(_: Editor, request: Request, given: Conditions, filter: Filter) -> Gaps {
+fn gaps(_: Editor, request: Request, given: Conditions, filter: Filter) -> http.Response {
   strict.refuse_unknown(request, conditions.param_names + ["sold"])
   strict.refuse_trailing_plus(request, conditions.list_params)
   scope = given.coverage()
-  database.read(request, state => Gaps.of(state, scope, filter))
+  reply_with(request, state => Gaps.of(state, scope, filter))
 }
 
 data Mention is Json { id: Text, title: Text }
@@ -154,9 +163,9 @@ fn HeldPage.of(
   HeldPage { held: page.items, next: page.next }
 }
 
-fn conflicts(_: Editor, request: Request, paging: Paging, filter: Filter) -> HeldPage {
+fn conflicts(_: Editor, request: Request, paging: Paging, filter: Filter) -> http.Response {
   strict.refuse_unknown(request, ["from", "limit", "sold"])
-  database.read(request, state => HeldPage.of(state, paging, filter))
+  reply_with(request, state => HeldPage.of(state, paging, filter))
 }
 
 type Reason = not_sold | overridden

@@ -7,9 +7,9 @@ import web
 const token = "a-token-for-this-script-alone"
 const largest_file = 256 << 20
 pub const most_manuals = 10_000
-const most_products = 2_000
+pub const most_products = 2_000
 
-fn start() -> exec.Child {
+pub fn start() -> exec.Child {
   program = settings.program("PROGRAM") else panic("PROGRAM isn't set")
   options = exec.Start {
     output: :pipe,
@@ -22,15 +22,19 @@ fn start() -> exec.Child {
   server
 }
 
-fn upload(api: web.Client, path: Url, contents: [u8]) -> Text {
+pub fn client(url: Url, timeout: Duration) -> web.Client {
+  web.Client { site: web.site(url), auth: web.bearer_from_secret(token, url), timeout }
+}
+
+pub fn upload(api: web.Client, path: Url, contents: [u8]) -> Text {
   api.post(path, :bytes("application/pdf", contents)).json().at("id").text()
 }
 
-fn count_in(api: web.Client, path: Url, list: Str) -> Int {
+pub fn count_in(api: web.Client, path: Url, list: Str) -> Int {
   api.get(path).json().at(list).items().count()
 }
 
-fn count_held(api: web.Client, report: Url) -> Int {
+pub fn count_held(api: web.Client, report: Url) -> Int {
   var count = 0, from = ""
   loop {
     page = api.get("{report}&from={from}").json()
@@ -76,7 +80,7 @@ fn main() { run(manual_count: 1_000) }
 
 pub fn run(manual_count: Int) {
   url = settings.url("URL") else panic("URL isn't set")
-  api = web.Client { site: web.site(url), auth: web.bearer_from_secret(token, url), timeout: 2m }
+  api = client(url, timeout: 2m)
   var server = start()
 
   uploads: Url = "/manuals?title=a&filename=a.pdf"
