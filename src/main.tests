@@ -1243,3 +1243,40 @@ test "a customer is asked for a detail that decides their manual, and is never s
     expect answer_to("model=r1&region=eu") == "radio"
   })
 }
+
+test "a replacement is refused if the two manuals share no device" {
+  with_server(() => {
+    (aa, bb) = (published("aa", "models=aa"), published("bb", "models=bb"))
+    aa2 = held("aa2", "models=aa")
+    expect replace_manual(bb, aa2).text_at("error") == "unrelated"  // There'd be a tie too.
+
+    expect remove(aa).status() == 204
+    for query in ["", "allow_gap=true"] {
+      refused = replace_manual(bb, aa2, query)
+      expect refused.status() == 409 and refused.text_at("error") == "unrelated"
+    }
+
+    _ = sold("models=bb")
+    expect replace_manual(bb, aa2).text_at("error") == "unrelated"  // There'd be a gap too.
+    expect answer_to("model=bb&region=us") == "bb"
+    expect writer().get("/manuals/{aa2}").text_at("status") == "held"
+    expect publish(aa2).status() == 204
+
+    // Ranges that only touch share no device.
+    older = published("old", "models=r1&version_before=2")
+    current = published("new", "models=r1&version_from=2")
+    newer = held("newer", "models=r1&version_from=2")
+    expect replace_manual(older, newer).text_at("error") == "unrelated"
+    expect replace_manual(current, newer).status() == 204
+  })
+}
+
+test "a manual can be replaced by one that shares only an unsold device with it" {
+  with_server(() => {
+    (pair, shifted) = (published("pair", "models=p1,p2"), held("shifted", "models=p2,p3"))
+    _ = sold("models=p1")
+    expect replace_manual(pair, shifted).text_at("error") == "would_uncover"
+    expect replace_manual(pair, shifted, "allow_gap=true").status() == 204
+    expect answer_to("model=p1&region=us") == "no_manual"
+  })
+}
