@@ -6,7 +6,7 @@ import server/store
 import ./access
 import ./audit
 import ./catalog { Catalog }
-import ./coverage { Coverage, Device }
+import ./coverage { Coverage, Device, share_a_device }
 import ./details { Detail, Details }
 import ./ranking { Listing }
 import ./ties { Tie }
@@ -355,6 +355,14 @@ fn State.refusal_to_remove(
 pub fn State.publish(edit self, id: Str, replaces: Text?, allows_gap: Bool) -> Refusal? {
   claim if (old self).has_no_ties() { @has_no_ties() }
   claim allows_gap or @keeps_customers_of(old self)
+
+  // It never deletes a manual that shares no device with the one that it publishes.
+  claim every other: Text {
+    if (old self).manuals.row(other) is some(deleted) and @manuals.row(other) is none {
+      @manuals.row(id) is some(edition)
+        and share_a_device(deleted.coverage.value, edition.coverage.value)
+    }
+  }
 
   // It's refused only if it names the wrong manuals, or for a real reason, and then nothing
   // changes.
