@@ -27,6 +27,7 @@
 12. A lookup that gives all four details gets the same answer as it did when all four were required.
 13. For the same request and the same library, `/manual/about` describes the manual that `/manual` sends,
     or both are refused.
+14. A replacement never deletes a manual that shares no device with the one that it publishes.
 
 ## Other rules
 - A lookup may leave out `made`, `version` or both, and an empty one counts as left out. It gets a manual
@@ -46,6 +47,8 @@
 - Only an editor ends a hold, by publishing the upload or deleting it. Nothing is published just because
   its conflict went away.
 - A removal that would leave a tie is refused, with an example device.
+- A replacement whose two manuals share no device, sold or not, gets 409 `unrelated`, even with
+  `allow_gap=true`. That comes after a missing manual or a wrong status, and before a tie or a gap.
 - A removal or a replacement that would take a sold device's last manual gets 409 `would_uncover`, with
   one such device, unless it has `allow_gap=true`. A tie is reported first, and is never allowed.
 - `allow_gap=true` allows every gap that its one request makes. It's accepted where there's none.

@@ -32,7 +32,8 @@ listens on `HOST` and `PORT` (127.0.0.1:8080), and keeps its data in the folder 
 
 To release a held upload, first upload manuals for the `overlap` that the last report shows, and then
 publish it. To revise a manual, upload the new edition with the same conditions. That's held, and an
-editor publishes it with `replaces`.
+editor publishes it with `replaces`. That gets 409 `unrelated` if the two manuals share no device, so an
+editor who means it has to remove one and publish the other.
 
 ## Routes
 
@@ -139,8 +140,10 @@ is proved never to panic.
 - Publishing, replacing or removing a manual either does what was asked, or is refused and changes
   nothing. It's refused only if:
   - a manual that it names is missing or has the wrong status
+  - the two manuals of a replacement share no device
   - the example device really would have a tie between the two manuals
   - there'd be no tie, but a sold device really would lose its last manual, and that gap wasn't allowed
+- A replacement never deletes a manual that shares no device with the one that it publishes.
 - No sold device loses its last manual, unless the gap is allowed.
 - A tie's example is a sold device if any would have a tie, and `sold` says whether the example is.
 - Uploading, publishing, replacing or removing a manual leaves every other manual as it was.

@@ -1055,16 +1055,16 @@ test "a tie holds an upload whether or not it's sold, and shows a sold device if
 
 test "a replacement's tie is sold even if only the manual that it removes covers that device" {
   with_server(() => {
-    _ = published("x2", "models=x2")
     both = published("both", "models=x1&regions=eu")
     _ = published("x1", "models=x1")
-    _ = published("eu", "except_models=x2&regions=eu")
-    copy_of_x2 = held("copy", "models=x2")
-    expect replace_manual(both, copy_of_x2).json_at("tie.sold") == "false"
+    _ = published("eu", "regions=eu")
+    updated = held("updated", "models=x1,x2&regions=eu&version_from=5")
+    expect replace_manual(both, updated).json_at("tie.sold") == "false"
 
-    _ = sold("models=x1")
-    refused = replace_manual(both, copy_of_x2)
-    expect refused.json_at("tie.sold") == "true" and refused.text_at("tie.device.model") == "x1"
+    _ = sold("models=x1&version_before=5")
+    refused = replace_manual(both, updated)
+    expect refused.json_at("tie.sold") == "true"
+    expect query_at(refused, "tie.device") == "model=x1&region=eu&made=2020-01-01&version=0.0.0"
   })
 }
 

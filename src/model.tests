@@ -104,6 +104,8 @@ pub fn Model.take_step(edit self, step: Step, allows_gap: Bool = false) {
       } else if replaces is some(other) and not @published.has(other) {
         expect reply.text_at("error")
           == if @held.has(other) { "not_published" } else { "not_found" }
+      } else if replaces is some(other) and not @uploads[number].shares_a_point(@uploads[other]) {
+        expect reply.status() == 409 and reply.text_at("error") == "unrelated"
       } else {
         is_done = @try_to_publish(
           @published.filter(each => replaces != each) + [Int(number)],

@@ -49,6 +49,10 @@ pub fn Sketch.is_strictly_inside(self, other: Sketch) -> Bool {
     and points.any(point => other.covers(point) and not @covers(point))
 }
 
+pub fn Sketch.shares_a_point(self, other: Sketch) -> Bool {
+  points.any(point => @covers(point) and other.covers(point))
+}
+
 // The ids of the manuals that cover a point and that no other there overrides. A manual's id is its
 // position.
 pub fn best_at(library: [Sketch], point: Point) -> Set<Text> {

@@ -109,6 +109,11 @@ pub spec fn State.sells(self, device: Device) -> Bool {
 
 pub spec fn State.status_of(self, id: Str) -> Status? { @manuals.row(id)?.status }
 
+spec fn State.are_related(self, id: Str, other_id: Str) -> Bool {
+  (@manuals.row(id), @manuals.row(other_id)) is (some(a), some(b))
+    and share_a_device(a.coverage.value, b.coverage.value)
+}
+
 // The manuals that customers would be sent if `added` were published and `removed` were gone.
 spec fn State.would_publish(self, listing: Listing, added: Text?, removed: Text?) -> Bool {
   @manuals.row(listing.id) is some(manual)
@@ -368,7 +373,10 @@ pub fn State.publish(edit self, id: Str, replaces: Text?, allows_gap: Bool) -> R
   // changes.
   claim succeeds
     == ((old self).status_of(id) is some(:held)
-      and if replaces is some(old_id) { (old self).status_of(old_id) is some(:published) })
+      and if replaces is some(old_id) {
+        (old self).status_of(old_id) is some(:published) and (old self).are_related(id, old_id)
+      })
+
   claim if succeeds and result is some(refusal) {
     (old self).justifies(refusal, id, replaces, allows_gap)
   }
@@ -397,6 +405,13 @@ pub fn State.publish(edit self, id: Str, replaces: Text?, allows_gap: Bool) -> R
     replaced = error.found(@manuals.get(old_id))
     if replaced.status is not :published {
       fail error.conflict("Only a published manual can be replaced.", code: "not_published")
+    }
+
+    if not manual.coverage.overlaps(replaced.coverage.value) {
+      fail error.conflict(
+        "Those two manuals share no device. If you mean it, remove one and publish the other.",
+        code: "unrelated",
+      )
     }
 
     refusal = @refusal_to_remove(replaced.listing(old_id), manual.listing(id), allows_gap)

@@ -73,12 +73,18 @@ test "any history of changes goes as the model says" (
         )
       }
       :publish(id, replaces) => {
+        is_held = state.manuals.has("{id}") and not published.has(id)
+        names_right_manuals = is_held
+          and (replaces is none
+            or (replaces is some(old_id)
+              and published.has(old_id)
+              and uploads[id].shares_a_point(uploads[old_id])))
         refusal = state.publish("{id}", replaces.map(old_id => "{old_id}"), allows_gap) catch _ {
-          is_held = state.manuals.has("{id}") and not published.has(id)
-          expect not is_held or (replaces is some(old_id) and not published.has(old_id))
+          expect not names_right_manuals
           continue
         }
 
+        expect names_right_manuals
         wanted = published.filter(other => replaces != other) + [Int(id)]
         follow(edit published, wanted, uploads, protected, refusal)
       }
