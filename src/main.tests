@@ -6,7 +6,8 @@ import server/access_test { Customer }
 import server/request_search
 import server/rules
 import server/scenarios {
-  Reply, TestClient, anonymous, as_user, count_files_containing, power_loss, start, wait,
+  Reply, TestClient, anonymous, as_user, count_files_containing, kill, main_host, power_loss,
+  remove_file, start, wait, write_file,
 }
 import server/two_worlds
 import ./clients {
@@ -1278,5 +1279,39 @@ test "a manual can be replaced by one that shares only an unsold device with it"
     expect replace_manual(pair, shifted).text_at("error") == "would_uncover"
     expect replace_manual(pair, shifted, "allow_gap=true").status() == 204
     expect answer_to("model=p1&region=us") == "no_manual"
+  })
+}
+
+// The path of the stored file that has these contents, and all of its bytes.
+fn file_on_disk(contents: [u8]) -> (Text, List<u8>) {
+  found = main_host().edit_disk(disk => {
+    disk.files.entry_list().filter(file => file.value.starts_with(contents))
+  })
+
+  expect found.size == 1
+  (found[0].key, found[0].value)
+}
+
+fn statuses_for(model: Str) -> [Int; 2] {
+  query = "model={model}&region=us"
+  [anonymous().get("/manual?{query}").status(), anonymous().get("/manual/about?{query}").status()]
+}
+
+test "a manual isn't described while its file is missing or cut short" {
+  with_server(() => {
+    _ = published("gone", "models=gone")
+    _ = published("kept", "models=kept")
+    (path, bytes) = file_on_disk("gone")
+    remove_file(path)
+    expect statuses_for("gone") == [503, 503] and statuses_for("kept") == [200, 200]
+
+    kill()
+    start([])
+    expect statuses_for("gone") == [503, 503] and statuses_for("kept") == [200, 200]
+
+    write_file(path, bytes[..bytes.size - 5])
+    expect statuses_for("gone") == [503, 503]
+    write_file(path, bytes)
+    expect statuses_for("gone") == [200, 200]
   })
 }
