@@ -1315,3 +1315,46 @@ test "a manual isn't described while its file is missing or cut short" {
     expect statuses_for("gone") == [200, 200]
   })
 }
+
+type Damage = removed | cut_to(u32) | cut_by(u8) | grown_by(u8)
+
+test "whatever a file's length on disk, both of a customer's routes answer, or both are refused" (
+  damage: Damage,
+) {
+  // The store checks a file in blocks of 64 KiB.
+  contents = List.filled_by(each(30, 150_000), at => u8(at % 251))
+  with_server(() => {
+    expect writer().call_with_bytes("POST", "/manuals?title=a&filename=a", contents).status() == 201
+    (path, bytes) = file_on_disk(contents)
+    left: List<u8>? = match damage {
+      :removed => none
+      :cut_to(size) => copy bytes.first_items(size)
+      :cut_by(count) => copy bytes[..bytes.size - min(Int(count), bytes.size)]
+      :grown_by(count) => bytes + List.filled(count, u8(0))
+    }
+
+    if left is some(changed) { write_file(path, changed) } else { remove_file(path) }
+    sent = anonymous().get("/manual?model=x1&region=eu")
+    about = anonymous().get("/manual/about?model=x1&region=eu")
+    if left == bytes {
+      expect sent.bytes() == contents and about.int_at("size") == contents.size
+    } else {
+      expect sent.status() == 503 and about.status() == 503 and about.body == sent.body
+    }
+  })
+}
+
+test "a customer who asks about a manual during a replacement is told of one edition or the other" {
+  with_server(() => {
+    (first, second) = (published("first", ""), held("second", ""))
+    _ = simulate(only: [], () => tasks.map_index(4, at => {
+      if at == 0 {
+        expect replace_manual(first, second).status() == 204
+      } else {
+        for _ in 0..3 {
+          expect title_for("model=x1&region=eu") is some("first" | "second")
+        }
+      }
+    }))
+  })
+}
