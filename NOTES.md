@@ -26,7 +26,7 @@
 11. What's in the catalog never changes the answer that a customer gets.
 12. A lookup that gives all four details gets the same answer as it did when all four were required.
 13. For the same request and the same library, `/manual/about` describes the manual that `/manual` sends,
-    or both are refused.
+    or both are refused, unless a file's bytes were changed on disk.
 14. A replacement never deletes a manual that shares no device with the one that it publishes.
 
 ## Other rules
@@ -85,4 +85,4 @@
   though after a 422 the upload's file takes up disk space until the server is restarted.
 - The catalog holds 2,000 products, counting repeats, and the next gets 409.
 - A report that takes over 30 s gets 504, and one that needs over 256 MiB of memory gets 507.
-- A manual whose file is missing or cut short on disk gets 503.
+- A manual whose file is missing or cut short on disk gets 503, from `/manual/about` too.

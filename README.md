@@ -72,6 +72,10 @@ with the `field` to ask the customer for, which is `made` if both matter. So the
 when a published manual that fits the other details has a range of dates, and likewise the version.
 With one manual for every r1 and another from version 2, an r1's owner has to give the version.
 
+If a manual's file is missing from the disk or has the wrong length, both routes get 503 until it's put
+back. `/manual/about` doesn't read the file through, so changed bytes in a file of the right length may
+show only in the download, which then gets 503 or breaks off.
+
 Percent-encode names as in any query: the model S21+ is `S21%2B`. On every route, a model or a region
 gets 400 if a bare `+` is among the spaces at its end, as in `models=S21+,S22`, since that could mean a
 plus or a space. Before a name or inside one, a bare `+` is a space. So `S21+5G` means "S21 5G", and the
@@ -171,7 +175,7 @@ tested:
 - JSON, query strings and dates, and refusing what a route doesn't take
 - that a missing or empty `made` or `version` is treated as unknown, and never filled in with a guess
 - that a 400's `field` names the detail that's needed, and that `/manual/about` describes what `/manual`
-  sends
+  sends, or is refused with it when a file is missing or has the wrong length
 - which spellings are the same name, and which of two versions is the later
 - that a name that ends in a bare `+` is refused. Random spellings of names are sent to each route that
   takes them.
