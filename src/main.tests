@@ -1358,3 +1358,44 @@ test "a customer who asks about a manual during a replacement is told of one edi
     }))
   })
 }
+
+table Listed | path: Str            | field: Str | id_at: Str  | removal: Str {
+  manuals    | "/manuals"           | "manuals"  | "id"        | "/manuals"
+  products   | "/products"          | "products" | "id"        | "/products"
+  conflicts  | "/reports/conflicts" | "held"     | "manual.id" | "/manuals"
+}
+
+fn Listed.page(self, from: Str) -> Reply {
+  editor().get("{@path}?limit=2&from={from.percent_encode()}")
+}
+
+fn Listed.refuses(self, from: Str) -> Bool {
+  reply = @page(from)
+  reply.status() == 400 and reply.text_at("field") == "from"
+}
+
+// Gives each list at least two pages.
+fn fill_lists() {
+  for _ in 0..5 {
+    _ = upload("a", "models=a")
+    _ = sold("models=a")
+  }
+}
+
+test "a `from` that can't be read is refused, and a real one outlasts its item and a restart" {
+  list = each(Listed.all)
+  with_server(() => {
+    fill_lists()
+    first = editor().get("{list.path}?limit=2")
+    next = first.text_at("next")
+    expect list.refuses("junk") and list.refuses(next[..next.size - 3])
+    expect list.page("").body == first.body
+
+    second = list.page(next).body
+    last_id = first.text_at("{list.field}.1.{list.id_at}")
+    expect editor().delete("{list.removal}/{last_id}").status() == 204
+    kill()
+    start([])
+    expect list.page(next).body == second
+  })
+}
