@@ -1399,3 +1399,67 @@ test "a `from` that can't be read is refused, and a real one outlasts its item a
     expect list.page(next).body == second
   })
 }
+
+// What may be sent as `from` in place of a `next`.
+type Slip =
+  | cut_end(u8)
+  | cut_start(u8)
+  | changed(u8)
+  | added(Char)
+  | other_text(Text)
+  | last_id
+  | other_table
+
+test "no `from` but a list's own `next` is accepted" (list: Listed, slip: Slip) {
+  with_server(() => {
+    fill_lists()
+    first = list.page("")
+    next = first.text_at("next")
+    from: Text = match slip {
+      :cut_end(at) => next[..Int(at) % next.size]
+      :cut_start(at) => next[Int(at) % next.size..]
+      :changed(position) => {
+        at = Int(position) % next.size
+        "{next[..at]}{if next[at] == 'M' { "N" } else { "M" }}{next[at + 1..]}"
+      }
+      :added(char) => "{next}{char}"
+      :other_text(text) => text
+      :last_id => first.text_at("{list.field}.1.{list.id_at}")
+      :other_table => {
+        other = if list is :products { Listed.manuals } else { Listed.products }
+        other.page("").text_at("next")
+      }
+    }
+
+    expect list.refuses(from) == (from != "" and from != next)
+  })
+}
+
+test "a real `next` gives what follows it, and junk is refused, whichever items are left" (
+  list: Listed,
+  is_kept: [Bool; 5],
+) {
+  with_server(() => {
+    fill_lists()
+    next = list.page("").text_at("next")
+    all = if list is :products { Listed.products } else { Listed.manuals }
+    rows = editor().get(all.path)
+    first_of_second_page = if list is :conflicts { 3 } else { 2 }
+    var expected = List<Text>()
+    for at, keeps in is_kept {
+      id = rows.text_at("{all.field}.{at}.id")
+      if not keeps {
+        removal = if list is :products { remove_product(id) } else { remove(id, "allow_gap=true") }
+        expect removal.status() == 204
+      } else if at >= first_of_second_page {
+        expected.push(id)
+      }
+    }
+
+    page = editor().get("{list.path}?from={next}")
+    size = page.int_at("{list.field}.size")
+    expect List.filled_by(size, at => page.text_at("{list.field}.{at}.{list.id_at}")) == expected
+    expect list.refuses("junk")
+      and [1, 2, 3, 4].all(count => list.refuses(next[..next.size - count]))
+  })
+}
