@@ -69,6 +69,8 @@
 - A version has one to three whole numbers, each under 1,000,000. 2 is 2.0.0, 1.10 comes after 1.9, and
   1.05 is 1.5, which comes after 1.1. A suffix such as -beta is refused.
 - A condition that's misspelled, empty, repeated or impossible to meet gets 400, as does an empty file.
+- A `from` that isn't a `next` of that list gets 400. `/manuals` and `/reports/conflicts` take each
+  other's. While there are no manuals, or no products, any `from` of the right form gets their empty page.
 - A report, or a change to the library or the catalog, gets 400 for a parameter that it doesn't take.
   Of the changes, only an upload takes a body.
 - Where an example device needs a model or a region that isn't listed, it's called "other", or else

@@ -55,8 +55,10 @@ editor who means it has to remove one and publish the other.
 An editor may do all that a writer may. Publishing and removing a manual answer 204, or 409 with a
 `tie`, which has an example device and its two manuals, or with `would_uncover` (below). `/manuals`,
 `/products` and `/reports/conflicts` come in pages: pass `limit` (up to 200), and the reply's `next` as
-`from`. A page that's large or slow to work out ends early, so go on until there's no `next`. A write
-can be retried safely under an `Idempotency-Key` header. `/healthz` says whether the server is ready.
+`from`. A page that's large or slow to work out ends early, so go on until there's no `next`. An empty
+`from` gives the first page, and one that can't be read gets 400. A `next` still works after its item is
+removed, and after a restart. A write can be retried safely under an `Idempotency-Key` header.
+`/healthz` says whether the server is ready.
 
 | Condition | Example |
 |-|-|
@@ -172,7 +174,7 @@ With `sold=true`, "device" here means a sold one, so no unsold device is in a ga
 
 The proofs start once a request has been read, and stop before the reply is written. The rest is only
 tested:
-- JSON, query strings and dates, and refusing what a route doesn't take
+- JSON, query strings and dates, and refusing what a route doesn't take, or a `from` that can't be read
 - that a missing or empty `made` or `version` is treated as unknown, and never filled in with a guess
 - that a 400's `field` names the detail that's needed, and that `/manual/about` describes what `/manual`
   sends, or is refused with it when a file is missing or has the wrong length

@@ -7,6 +7,7 @@ import server/rules
 import server/verbs { Verbs }
 import ./access { Editor, Writer }
 import ./conditions { Conditions, CoverageView, DeviceView }
+import ./paging { Paging }
 import ./ranking { Listing }
 import ./state { database, Document, Label, Manual, Refusal, State, Status }
 import ./strict
@@ -70,14 +71,11 @@ fn ManualView.of(id: Str, manual: Manual) -> ManualView {
   }
 }
 
-pub type PageSize = Int where 1 <= it <= 200
-pub data Paging is http.Query { from: Text = "", limit: PageSize = 50 }
 data ManualPage is Json { manuals: List<ManualView>, next: Text? }
 
 fn list(_: Writer, request: Request, paging: Paging) -> ManualPage {
   database.read(request, state => {
-    page =
-      state.manuals.all().page(paging.from, paging.limit, (id, manual) => ManualView.of(id, manual))
+    page = paging.page_of(state.manuals, (id, manual) => ManualView.of(id, manual))
     ManualPage { manuals: page.items, next: page.next }
   })
 }

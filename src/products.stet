@@ -5,7 +5,7 @@ import server/http { Request }
 import server/verbs { Verbs }
 import ./access { Editor, Writer }
 import ./conditions { Conditions, CoverageView }
-import ./manuals { Paging }
+import ./paging { Paging }
 import ./state { database, Product }
 import ./strict
 
@@ -25,8 +25,7 @@ data ProductPage is Json { products: List<ProductView>, next: Text? }
 
 fn list(_: Writer, request: Request, paging: Paging) -> ProductPage {
   database.read(request, state => {
-    page = state.products.all()
-      .page(paging.from, paging.limit, (id, product) => ProductView.of(id, product))
+    page = paging.page_of(state.products, (id, product) => ProductView.of(id, product))
     ProductPage { products: page.items, next: page.next }
   })
 }

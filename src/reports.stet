@@ -8,8 +8,8 @@ import ./audit
 import ./catalog { Catalog }
 import ./conditions { Conditions, CoverageView, DeviceView }
 import ./coverage { Coverage, Device }
-import ./manuals { Paging }
 import ./merging
+import ./paging { PageSize, Paging }
 import ./ranking { Listing }
 import ./state { database, State }
 import ./strict
@@ -125,8 +125,8 @@ fn page_length(
   among: Catalog,
   paging: Paging,
   max_effort: Int,
-) -> Int {
-  uploads = state.manuals.all().page(paging.from, paging.limit, (id, manual) => {
+) -> PageSize {
+  uploads = paging.page_of(state.manuals, (id, manual) => {
     if manual.status is not :held { return none }
     manual.listing(id)
   })
@@ -151,7 +151,7 @@ fn HeldPage.of(
   (library, among) = (state.published(), filter.devices(state))
   length = page_length(state, library, among, paging, max_effort)
   var count = 0
-  page = state.manuals.all().page(paging.from, length, (id, manual) => {
+  page = Paging { ..paging, limit: length }.page_of(state.manuals, (id, manual) => {
     if manual.status is not :held { return none }
 
     // The store asks for one more than it returns, just to see whether there's another page.
