@@ -6,8 +6,8 @@ import server/access_test { Customer }
 import server/request_search
 import server/rules
 import server/scenarios {
-  Reply, TestClient, anonymous, as_user, count_files_containing, kill, main_host, power_loss,
-  remove_file, start, wait, write_file,
+  Reply, TestClient, anonymous, as_user, checkpoint, count_files_containing, kill, main_host,
+  power_loss, remove_file, start, wait, write_file,
 }
 import server/two_worlds
 import ./clients {
@@ -1461,5 +1461,24 @@ test "a real `next` gives what follows it, and junk is refused, whichever items 
     expect List.filled_by(size, at => page.text_at("{list.field}.{at}.{list.id_at}")) == expected
     expect list.refuses("junk")
       and [1, 2, 3, 4].all(count => list.refuses(next[..next.size - count]))
+  })
+}
+
+test "a replacement logs both ids and the editor once, and one that's refused logs no deletion" {
+  with_server(() => {
+    older = published("old", "models=r1&version_before=2")
+    current = published("new", "models=r1&version_from=2")
+    newer = held("newer", "models=r1&version_from=2")
+    since = checkpoint()
+    expect replace_manual(older, newer).status() == 409
+
+    client = editor().with_header("idempotency-key", "once")
+    for _ in 0..2 {
+      expect client.post("/manuals/{newer}/publish?replaces={current}", "").status() == 204
+    }
+
+    lines = since.log_lines().filter(line => line.contains(current))
+    expect lines.size == 1 and lines[0].contains(newer) and lines[0].words().has("ed")
+    expect not since.was_logged(older)
   })
 }
