@@ -1,6 +1,6 @@
 // Follows the running server with the small world of sketch.tests, and checks each of its replies.
 import json
-import server/scenarios { Reply }
+import server/scenarios { Reply, checkpoint }
 import ./clients {
   add_product, answer_to, editor, gaps, publish, query_at, query_of, remove, remove_product,
   replace_manual, title_for, upload, writer,
@@ -80,6 +80,27 @@ pub fn Model.toggle_product(edit self, drawn: Sketch) {
 }
 
 pub fn Model.take_step(edit self, step: Step, allows_gap: Bool = false) {
+  (stored, since) = (@published + @held, checkpoint())
+  @send(step, allows_gap)
+
+  // The log names each manual that was deleted, once, with who did it and what took its place. It
+  // names no other but the one that the request was about.
+  subject: Int = match step {
+    :upload(_) => @uploads.size - 1
+    :publish(number, _) | :remove(number) => number
+  }
+
+  for number in stored {
+    lines = since.log_lines().filter(line => line.contains(@ids[number]))
+    if not (@published + @held).has(number) {
+      expect lines.size == 1 and lines[0].words().has("ed") and lines[0].contains(@ids[subject])
+    } else if number != subject {
+      expect lines.is_empty()
+    }
+  }
+}
+
+fn Model.send(edit self, step: Step, allows_gap: Bool) {
   query = if allows_gap { "allow_gap=true" } else { "" }
   match step {
     :upload(drawn) => {
