@@ -51,6 +51,8 @@
   `allow_gap=true`. That comes after a missing manual or a wrong status, and before a tie or a gap.
 - A removal or a replacement that would take a sold device's last manual gets 409 `would_uncover`, with
   one such device, unless it has `allow_gap=true`. A tie is reported first, and is never allowed.
+- A replacement that goes through logs one line, with both ids and the editor's name. One that's refused
+  doesn't log the id in `replaces`.
 - `allow_gap=true` allows every gap that its one request makes. It's accepted where there's none.
 - The pieces of a conflict's `overlap` may overlap each other, but only with `sold=true`. Gaps never do.
 - With `sold=true`, every held upload is still listed. One with no conflicts may yet be refused, for a

@@ -33,7 +33,8 @@ listens on `HOST` and `PORT` (127.0.0.1:8080), and keeps its data in the folder 
 To release a held upload, first upload manuals for the `overlap` that the last report shows, and then
 publish it. To revise a manual, upload the new edition with the same conditions. That's held, and an
 editor publishes it with `replaces`. That gets 409 `unrelated` if the two manuals share no device, so an
-editor who means it has to remove one and publish the other.
+editor who means it has to remove one and publish the other. Once a replacement is saved, the log gets
+the line `replacement: EDITOR published NEW_ID and deleted OLD_ID`, unless the server crashes just then.
 
 ## Routes
 
@@ -185,7 +186,7 @@ tested:
   in a reply, and that the report of conflicts has each held upload once in its pages. Random histories
   of requests are compared with a model that tries every device of a small world, and what the replies
   show is sent back.
-- an upload's `unknown_models`
+- an upload's `unknown_models`, and that the log names each manual that's deleted
 - that the headers and bodies that customers are sent give away no held upload, no product and no other
   model's name. How long a reply takes isn't checked.
 - that gaps don't overlap, and that no two could be joined (they may not be the fewest possible)

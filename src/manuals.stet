@@ -178,8 +178,12 @@ fn publish(
 ) -> http.Response {
   strict.refuse_unknown(request, ["replaces", "allow_gap"])
   strict.refuse_body(body)
-  database.write(request, editor, (state, _) => {
+  database.write(request, editor, (state, tx) => {
     refusal = state.publish(id, sent.replaces, allows_gap: sent.allow_gap is not none)
+    if refusal is none and sent.replaces is some(old_id) {
+      tx.log_after_commit("replacement: {tx.user_id} published {id} and deleted {old_id}")
+    }
+
     reply_to_change(state, refusal)
   })
 }
