@@ -1,12 +1,7 @@
 # Notes
 
 ## Open questions
-- What should a customer get when the date or the version that they left out decides their manual?
-  The ticket says "the most specific manual for the details that they did give". But with "radio" for
-  every r1 and "updated" from version 2, either one breaks rule 1 for some r1, and so would a 404. So
-  that lookup counts as lacking a detail that it needs, and gets 400 with that `field`. This also goes
-  for a model whose only manual has a range of dates or versions. To send a best guess instead, rule 1
-  would have to change.
+None.
 
 ## Rules that must always hold
 1. I get a manual that covers my device, and no published manual for it is more specific. If any
@@ -33,7 +28,7 @@
 - A lookup may leave out `made`, `version` or both, and an empty one counts as left out. It gets a manual
   if every device with the details that were given would get that same one, and 404 `no_manual` if none
   of them has a manual. Otherwise it gets 400, whose `field` is a detail that the answer depends on, and
-  is `made` if it depends on both.
+  is `made` if it depends on both. A customer is never sent a guess.
 - That goes by every date and version, sold or not. So a manual with `version_from=1` needs the version,
   since it doesn't cover 0.9. Two uploads of the same file count as different manuals.
 - Every model, region, date and version that a customer could ask about counts as a device. So a tie

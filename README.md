@@ -12,7 +12,8 @@ unreachable manuals, and keep a catalog of the devices that were really sold.
     WRITER_TOKENS=wendy:$WRITER_KEY EDITOR_TOKENS=ed:$EDITOR_KEY tmp/main &
 
 Each setting is a comma-separated list of `name:token`, and only `EDITOR_TOKENS` is required. It
-listens on `HOST` and `PORT` (127.0.0.1:8080), and keeps its data in the folder `DATA` (data/).
+listens on `HOST` and `PORT` (127.0.0.1:8080), and keeps its data in the folder `DATA` (data/). Back that
+folder up, since damage to it after a crash can lose the latest changes, even acknowledged ones.
 
     site=http://127.0.0.1:8080
     upload() {
@@ -85,8 +86,10 @@ plus or a space. Before a name or inside one, a bare `+` is a space. So `S21+5G`
 S21+5G has to be written `S21%2B5G`.
 
 Names ignore case by Unicode's default rules, so `TÜRKİYE` isn't `Türkiye`. Codes such as `tr` avoid
-that. Each part of a version is a whole number, so 1.05 is 1.5 and comes after 1.1. That doesn't suit
-firmware that's numbered in decimals.
+that. Names that differ in their inner spaces, their kind of hyphen or the width of their letters are
+different names, so `KD-55` isn't `ＫＤ-55`. Only a plain comma separates names, and `*` is just a name, so
+`models=a;b` and `models=*` each cover one model. Each part of a version is a whole number, so 1.05 is
+1.5 and comes after 1.1. That doesn't suit firmware that's numbered in decimals.
 
 The library holds 10,000 manuals of up to 256 MiB, and 100 GiB from each uploader. When it's full, a
 lookup takes about 5 ms, or up to twice that without a date or a version. A report or a change that
@@ -107,8 +110,8 @@ device still gets its manual.
     # {"gaps":[{"models":["x3"],"regions":["eu"]}]}
 
 - **Reports** take `sold=true`, and then count only sold devices. Conflicts still lists every held
-  upload. Each unreachable manual has a `reason`: `overridden`, or else `not_sold`, which has no
-  `example` or `served_instead`.
+  upload, and the pieces of an `overlap` may then overlap each other. Each unreachable manual has a
+  `reason`: `overridden`, or else `not_sold`, which has no `example` or `served_instead`.
 - **A tie** counts whether or not its device was sold. Its `sold` is true if some sold device would
   have a tie, and the example is then one of those.
 - **An upload's reply** warns of `unknown_models`, which its `coverage` names and no product has. That's
@@ -118,10 +121,13 @@ device still gets its manual.
 
 The catalog holds 2,000 products. With a full library, and products that each have a few models, a few
 regions and a range of dates, a report with `sold=true` typically takes 1 to 2 s, and a change that
-touches every manual about 1 s. The slowest took 5 s. But a report takes longer once its answer runs
-to tens of megabytes. Thousands of gaps or rivals that each span the whole catalog make millions of
-entries, and that report gets 504 or 507. So do gaps and conflicts if the products each list thousands
-of models. Narrow the report of gaps, or ask without `sold=true`.
+touches every manual about 1 s. The slowest took 9 s. With 10 models and 100 regions in each product, a
+short report takes up to 2 s, and a page of conflicts up to 5 s.
+
+A report takes longer once its answer runs to tens of megabytes. A tie that spans such a catalog takes
+1.6 MB, and 50 rivals like that still fit on a page. Hundreds of them, or a huge list of gaps, get 504 or
+507. So may gaps and conflicts if the products each list thousands of models. Narrow the report of gaps,
+or ask without `sold=true`.
 
 ## What's proved, and what's tested
 
@@ -193,8 +199,8 @@ tested:
 - who may use each route, sending and deleting files, simultaneous requests, and surviving crashes
 - that calls finish, and how fast. Lookups, pages of conflicts and the search among sold devices are
   tested in large libraries, by counting steps. The 422 for a slow change is tested with 50 ms in place
-  of 10 s. slow/full.stet runs the built server with a full library and a full catalog, and has to be
-  run by hand.
+  of 10 s. test/countries.stet runs the built server with products that are sold in many countries.
+  slow/full.stet runs it with a full library and a full catalog, and has to be run by hand.
 
 That the library holds at most 10,000 manuals, and the catalog 2,000 products, is checked at every
 change, and isn't proved. The tests that always run check the 409 that follows each limit.

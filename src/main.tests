@@ -1482,3 +1482,23 @@ test "a replacement logs both ids and the editor once, and one that's refused lo
     expect not since.was_logged(older)
   })
 }
+
+test "inner spaces, hyphens and widths tell names apart, and only a plain comma separates them" {
+  with_server(() => {
+    for model in [
+      "x 1",
+      "x  1",
+      "kd-55",
+      "kd\u{2011}55",
+      "\u{ff4b}d-55",
+      "a;b",
+      "a\u{ff0c}b",
+      "*",
+    ] {
+      _ = published("guide", "models={model.percent_encode()}")
+    }
+
+    expect answer_to("model=a&region=eu") == "no_manual"
+    expect answer_to("model=*&region=eu") == "guide"
+  })
+}
