@@ -244,7 +244,7 @@ fn Unreachable.of(state: State, filter: Filter) -> Unreachable {
   Unreachable { unreachable: hidden }
 }
 
-fn unreachable(_: Editor, request: Request, filter: Filter) -> Unreachable {
+fn unreachable(_: Editor, request: Request, filter: Filter) -> http.Response {
   strict.refuse_unknown(request, ["sold"])
-  database.read(request, state => Unreachable.of(state, filter))
+  reply_with(request, state => Unreachable.of(state, filter))
 }
