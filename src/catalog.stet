@@ -110,7 +110,7 @@ fn Portion.part(self, area: Coverage) -> Portion {
 // Describes the area's sold devices again, as products that don't overlap and can't be joined. That
 // could take millions of them, so it may leave out any device that isn't `wanted`, and it gives up
 // if it needs more than `max_cuts`.
-pub fn Catalog.tidied_in(self, area: Coverage, wanted: Catalog, max_cuts: i128?) -> Catalog? {
+pub fn Catalog.tidied_in(self, area: Coverage, wanted: Catalog, max_cuts: Int?) -> Catalog? {
   claim result is not none or max_cuts is not none
   claim if result is some(tidied) {
     every device: Device {

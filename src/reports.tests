@@ -305,11 +305,12 @@ test "whatever an upload ties with, its conflicts come in time, however products
 }
 
 test "products that overlap are sorted out once, and not shown again for each rival" {
-  library = library_of(500, at => for_version(coverage.everything(), at * 2))
+  rival_count = each(500, 5_000)
+  library = library_of(rival_count, at => for_version(coverage.everything(), at * 2))
   held = Listing { id: "held", coverage: Frozen.of(family("m", 3)) }
   sold = batches()
   found = tasks.isolated(limits: cpu(250ms), () => audit.conflicts(library, held, sold))
-  expect found.size == 500 and found.all(conflict => conflict.overlap.size == 1)
+  expect found.size == rival_count and found.all(conflict => conflict.overlap.size == 1)
 }
 
 test "a page of conflicts doesn't wait for those of the next page" {

@@ -249,10 +249,21 @@ fn divide(
   (plots, examples)
 }
 
-fn part_count(plots: [Plot]) -> i128 {
-  claim 0 <= result <= 1 << 112
+// About as many parts as a request has memory for.
+const most_parts = 500_000
 
-  plots.sum(plot => i128(plot.among.near(plot.cell.area).products.size))
+// How many parts the plots would be cut into. It stops at `most_parts`, since counting them all
+// could multiply the library's size by the catalog's.
+fn part_count(plots: [Plot]) -> Int {
+  claim 0 <= result <= most_parts
+
+  var count = 0
+  for plot in plots {
+    count += plot.among.near(plot.cell.area).products.size
+    if count >= most_parts { return most_parts }
+  }
+
+  count
 }
 
 // Finds the plots again, with products that don't overlap. Sorting those out once for all the plots
@@ -275,7 +286,7 @@ fn tidied(
 
   // A cut takes as long as two parts, and a few cuts for each product are always worth trying.
   size_to_beat = if focus is :tied_with(_) { some(part_count(plots)) } else { none }
-  max_cuts = size_to_beat.map(size => size / 2 + 4 * i128(nearby.products.size))
+  max_cuts = size_to_beat.map(size => size / 2 + 4 * nearby.products.size)
   wanted = Catalog { products: plots.map(plot => Frozen.of(plot.cell.area)) }
   (found, _) = divide(library, area, try nearby.tidied_in(area, wanted, max_cuts), focus)
   if size_to_beat is some(size) and part_count(found) > size { none } else { found }
