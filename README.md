@@ -122,7 +122,7 @@ device still gets its manual.
 The catalog holds 2,000 products. With a full library, and products that each have a few models, a few
 regions and a range of dates, a report with `sold=true` typically takes 1 to 2 s, and a change that
 touches every manual about 1 s. The slowest took 9 s. With 10 models and 100 regions in each product, a
-short report takes up to 2 s, and a page of conflicts up to 6 s.
+short report takes up to 2 s, and a page of conflicts up to 5 s.
 
 A report takes longer once its answer runs to tens of megabytes. A tie that spans such a catalog takes
 1.6 MB, and 50 rivals like that still fit on a page. Hundreds of them, or a huge list of gaps, get 504 or

@@ -180,3 +180,33 @@ pub fn halve_by_names_first(area: Coverage, crossing: [Frozen<Coverage>]) -> (Co
   prove every manual in widened { not area.is_inside(manual.value) }
   halve(area, widened)
 }
+
+// Like `halve_by_names_first`, but it only cuts between regions for a manual that has all of the
+// area's models. Mixing the two kinds of cut would leave a product in a piece for each pair of them.
+pub fn halve_by_models_first(area: Coverage, crossing: [Frozen<Coverage>]) -> (Coverage, Coverage) {
+  require not crossing.is_empty()
+  proved require every manual in crossing { crosses(manual.value, area) }
+  claim are_halves(result.0, result.1, area)
+  claim never panics
+
+  if crossing.any(manual => area.models.is_inside(manual.models)) {
+    return halve_by_names_first(area, crossing)
+  }
+
+  widened = crossing.map(manual => Frozen.of(models_alone(manual.value)))
+  prove every manual in widened { not area.is_inside(manual.value) }
+  halve(area, widened)
+}
+
+// The same models, in any region, with any date and any version.
+fn models_alone(manual: Coverage) -> Coverage {
+  claim lies_inside(manual, result) and result.models == manual.models
+
+  Coverage { ..coverage.everything(), models: manual.models }
+}
+
+// Whether cutting between models would leave these in far fewer pieces than cutting between regions.
+pub fn have_few_models(areas: [Frozen<Coverage>]) -> Bool {
+  4 * areas.sum(area => i128(area.models.listed().size))
+    < areas.sum(area => i128(area.regions.listed().size))
+}

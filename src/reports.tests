@@ -323,3 +323,18 @@ test "a page of conflicts doesn't wait for those of the next page" {
   page = tasks.isolated(limits: cpu(50ms), () => HeldPage.of(state, Paging { limit: 1 }, sold_only))
   expect page.held.map(shown => shown.manual.id) == ["00001"] and page.next is not none
 }
+
+test "conflicts come in time when thousands of manuals each have one model and one region" {
+  set_time_limit(120s)
+  var state = State(), rng = random.new(2)
+  sell_in_many_countries(edit state)
+  local = List.filled_by(5_000, at => {
+    Coverage { ..for_model(at % 1_000), regions: drawn_names(edit rng, "r", 1, of: 200) }
+  })
+
+  library = listings_of(local + [coverage.everything()])
+  held = Listing { id: "held", coverage: Frozen.of(coverage.everything()) }
+  sold = state.catalog()
+  found = tasks.isolated(limits: ordinary_limits, () => audit.conflicts(library, held, sold))
+  expect found.map(conflict => conflict.rival_id) == ["5000"]
+}

@@ -184,6 +184,7 @@ fn divide(
     }
   }
 
+  has_few_models = cuts.have_few_models(library.map(manual => manual.coverage) + among.products)
   var plots = List<Plot>(), examples = List<Cell>()
   var waiting: List<Patch> = [Patch { area, candidates: library, among: Frozen.of(among) }]
   while waiting.pop() is some(patch) {
@@ -234,7 +235,9 @@ fn divide(
     } else {
       edges = crossing.map(manual => manual.coverage)
       needs_every_product = focus.may_want(best) and not patch.area.is_inside(product.value)
-      (a, b) = if needs_every_product {
+      (a, b) = if needs_every_product and has_few_models {
+        cuts.halve_by_models_first(patch.area, edges)
+      } else if needs_every_product {
         cuts.halve_by_names_first(patch.area, edges)
       } else {
         cuts.halve(patch.area, edges)
