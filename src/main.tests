@@ -1389,6 +1389,7 @@ test "a `from` that can't be read is refused, and a real one outlasts its item a
     first = editor().get("{list.path}?limit=2")
     next = first.text_at("next")
     expect list.refuses("junk") and list.refuses(next[..next.size - 3])
+    expect list.refuses("{next}\n")
     expect list.page("").body == first.body
 
     second = list.page(next).body
