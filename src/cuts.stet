@@ -182,7 +182,8 @@ pub fn halve_by_names_first(area: Coverage, crossing: [Frozen<Coverage>]) -> (Co
 }
 
 // Like `halve_by_names_first`, but it only cuts between regions for a manual that has all of the
-// area's models. Mixing the two kinds of cut would leave a product in a piece for each pair of them.
+// area's models. Mixing the two kinds of cut would leave a product in a piece for each pair of
+// them.
 pub fn halve_by_models_first(area: Coverage, crossing: [Frozen<Coverage>]) -> (Coverage, Coverage) {
   require not crossing.is_empty()
   proved require every manual in crossing { crosses(manual.value, area) }
@@ -205,7 +206,8 @@ fn models_alone(manual: Coverage) -> Coverage {
   Coverage { ..coverage.everything(), models: manual.models }
 }
 
-// Whether cutting between models would leave these in far fewer pieces than cutting between regions.
+// Whether cutting between models would leave these in far fewer pieces than cutting between
+// regions.
 pub fn have_few_models(areas: [Frozen<Coverage>]) -> Bool {
   4 * areas.sum(area => i128(area.models.listed().size))
     < areas.sum(area => i128(area.regions.listed().size))
