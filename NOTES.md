@@ -1,7 +1,12 @@
 # Notes
 
 ## Open questions
-None.
+- May `/manual/about` use `server/blobs`? Rule 13 needs a look at the file without sending it, and one call
+  of `blobs.read` in src/lookup.stet does that. It builds, and `server/attachments` points to it. But this
+  copy of Stet has no docs for it, `grade notes` says that it isn't part of the kit, and KIT.md says to do
+  without what can't be found. `server/attachments` itself can only send a file, and keeps its name on
+  disk private. Without that call, the server would have to send a HEAD request to its own `/manual`,
+  which needs a setting and leave to make connections, or else go on describing lost files.
 
 ## Rules that must always hold
 1. I get a manual that covers my device, and no published manual for it is more specific. If any
