@@ -27,8 +27,8 @@ const cursor_bytes = 36
 // can't leave every row both after it and before it, so that shows if it's tried in both
 // directions.
 fn is_cursor_for<Row: Copy + Owned>(rows: store.Table<Text, Row>, cursor: Str) -> Bool {
-  if codec.from_base64_exact(cursor, codec.base64_url_safe)?.size != cursor_bytes { return false }
-  if rows.size() == 0 { return true }  // There's only its form to go by.
+  decoded = codec.from_base64_exact(cursor, codec.base64_url_safe) else return false
+  if rows.size() == 0 { return decoded.size == cursor_bytes }  // There's only its form to go by.
 
   first_id(rows.all(), cursor) != first_id(rows.all(), "")
     or first_id(rows.all().reversed(), cursor) != first_id(rows.all().reversed(), "")
