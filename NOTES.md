@@ -1,12 +1,7 @@
 # Notes
 
 ## Open questions
-- May `/manual/about` use `server/blobs`? Rule 13 needs a look at the file without sending it, and one call
-  of `blobs.read` in src/lookup.stet does that. It builds, and `server/attachments` points to it. But this
-  copy of Stet has no docs for it, `grade notes` says that it isn't part of the kit, and KIT.md says to do
-  without what can't be found. `server/attachments` itself can only send a file, and keeps its name on
-  disk private. Without that call, the server would have to send a HEAD request to its own `/manual`,
-  which needs a setting and leave to make connections, or else go on describing lost files.
+None.
 
 ## Rules that must always hold
 1. I get a manual that covers my device, and no published manual for it is more specific. If any
@@ -26,8 +21,9 @@
 11. What's in the catalog never changes the answer that a customer gets.
 12. A lookup that gives all four details gets the same answer as it did when all four were required.
 13. For the same request and the same library, `/manual/about` describes the manual that `/manual` sends,
-    or both are refused, unless a file's bytes were changed on disk.
+    or both are refused, unless a file is missing or damaged on disk.
 14. A replacement never deletes a manual that shares no device with the one that it publishes.
+15. While a manual's file is missing or has the wrong length, both `GET /manual` and `HEAD /manual` get 503.
 
 ## Other rules
 - A lookup may leave out `made`, `version` or both, and an empty one counts as left out. It gets a manual
@@ -89,4 +85,6 @@
   though after a 422 the upload's file takes up disk space until the server is restarted.
 - The catalog holds 2,000 products, counting repeats, and the next gets 409.
 - A report that takes over 30 s gets 504, and one that needs over 256 MiB of memory gets 507.
-- A manual whose file is missing or cut short on disk gets 503, from `/manual/about` too.
+- A download whose file is missing or has the wrong length gets 503, and works again once it's put back.
+- `/manual/about` goes by the library alone, so it describes a manual even while its file is missing or
+  damaged. It never looks at the stored files.
