@@ -1318,7 +1318,7 @@ test "a manual isn't described while its file is missing or cut short" {
 
 type Damage = removed | cut_to(u32) | cut_by(u8) | grown_by(u8)
 
-test "whatever a file's length on disk, both of a customer's routes answer, or both are refused" (
+test "whatever a file's length on disk, a download and its HEAD both answer, or both get 503" (
   damage: Damage,
 ) {
   // The store checks a file in blocks of 64 KiB.
@@ -1335,7 +1335,9 @@ test "whatever a file's length on disk, both of a customer's routes answer, or b
 
     if left is some(changed) { write_file(path, changed) } else { remove_file(path) }
     sent = anonymous().get("/manual?model=x1&region=eu")
+    head = anonymous().call("HEAD", "/manual?model=x1&region=eu", "")
     about = anonymous().get("/manual/about?model=x1&region=eu")
+    expect head.status() == sent.status() and head.body == ""
     if left == bytes {
       expect sent.bytes() == contents and about.int_at("size") == contents.size
     } else {
