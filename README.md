@@ -42,6 +42,7 @@ the line `replacement: EDITOR published NEW_ID and deleted OLD_ID`, unless the s
 | Route | Who | What it does |
 |-|-|-|
 | `GET /manual?model&region&made&version` | anyone | Sends the device's manual, or 404 `no_manual`. `made` and `version` are optional (below) |
+| `HEAD /manual?…` | anyone | Checks that download first: gives its status, with no body |
 | `GET /manual/about?…` | anyone | Gives that manual's title, filename, size and hash |
 | `POST /manuals?title&filename&CONDITIONS` | writer | Stores the body. 201 if it's published, or 202 with a `tie` if it's held |
 | `GET /manuals`, `/manuals/:id`, `/manuals/:id/file` | writer | Lists, shows and downloads manuals, including held ones |
@@ -76,8 +77,10 @@ with the `field` to ask the customer for, which is `made` if both matter. So the
 when a published manual that fits the other details has a range of dates, and likewise the version.
 With one manual for every r1 and another from version 2, an r1's owner has to give the version.
 
-If a manual's file is missing from the disk or has the wrong length, both routes get 503 until it's put
-back. `/manual/about` doesn't read the file through, so changed bytes in a file of the right length may
+If a manual's file is missing from the disk or has the wrong length, `GET /manual` and `HEAD /manual` both
+get 503 until it's put back. `/manual/about` goes by the library alone, so it describes the manual even
+while its file is missing or damaged. To avoid offering a dead download, a page can check it first with
+`HEAD /manual`. That doesn't read the file through, so changed bytes in a file of the right length may
 show only in the download, which then gets 503 or breaks off.
 
 Percent-encode names as in any query: the model S21+ is `S21%2B`. On every route, a model or a region
@@ -184,7 +187,9 @@ tested:
 - JSON, query strings and dates, and refusing what a route doesn't take, or a `from` that can't be read
 - that a missing or empty `made` or `version` is treated as unknown, and never filled in with a guess
 - that a 400's `field` names the detail that's needed, and that `/manual/about` describes what `/manual`
-  sends, or is refused with it when a file is missing or has the wrong length
+  sends, or is refused with it, while the files are intact
+- that `GET /manual` and `HEAD /manual` both get 503 while a file is missing or has the wrong length, and
+  that its description stays the same
 - which spellings are the same name, and which of two versions is the later
 - that a name that ends in a bare `+` is refused. Random spellings of names are sent to each route that
   takes them.

@@ -1,7 +1,6 @@
 // The routes by which customers get the manual for their device.
 import error
 import json { Json }
-import server/blobs
 import server/http { Anyone, Request }
 import server/verbs { Verbs }
 import ./conditions { DetailsView }
@@ -69,15 +68,7 @@ fn download(_: Anyone, edit out: http.Stream, request: Request, asked: DetailsVi
 // This leaves out the coverage, which may name models that haven't been announced.
 data About is Json { title: Text, filename: Text, size: Int, sha256: Text }
 
-fn about(request: Request, asked: DetailsView) -> About {
-  Document { title, filename, file, .. } = document_for(request, asked)
-
-  // This fails with 503, as a download would, if the file is missing or has the wrong length.
-  blobs.read(database.upload_folder(), file.blob, 0, 1, _ => {})
-  About { title, filename, size: file.blob.size, sha256: file.sha256 }
-}
-
 fn describe(_: Anyone, request: Request, asked: DetailsView) -> About {
-  // As with a download, the manual may have been replaced before its file was opened.
-  about(request, asked) catch error.Error { status: 503, .. } { about(request, asked) }
+  Document { title, filename, file, .. } = document_for(request, asked)
+  About { title, filename, size: file.blob.size, sha256: file.sha256 }
 }

@@ -1292,27 +1292,51 @@ fn file_on_disk(contents: [u8]) -> (Text, List<u8>) {
   (found[0].key, found[0].value)
 }
 
-fn statuses_for(model: Str) -> [Int; 2] {
-  query = "model={model}&region=us"
-  [anonymous().get("/manual?{query}").status(), anonymous().get("/manual/about?{query}").status()]
+// The statuses of a download, its HEAD and its description.
+fn statuses_for(device: Str) -> [Int; 3] {
+  query = "{device}&region=us"
+  sent = anonymous().get("/manual?{query}")
+  head = anonymous().call("HEAD", "/manual?{query}", "")
+  about = anonymous().get("/manual/about?{query}")
+  expect head.body == ""
+  [sent.status(), head.status(), about.status()]
 }
 
-test "a manual isn't described while its file is missing or cut short" {
+test "while a manual's file is missing or has the wrong length, it's described but not sent" {
+  contents = List.filled_by(150_000, at => u8(at % 251))
   with_server(() => {
-    _ = published("gone", "models=gone")
+    uploads = "/manuals?title=gone&filename=gone.pdf&models=gone"
+    expect writer().call_with_bytes("POST", uploads, contents).status() == 201
     _ = published("kept", "models=kept")
-    (path, bytes) = file_on_disk("gone")
+    _ = published("updated", "models=r1&version_from=2")
+    expect statuses_for("model=gone") == [200, 200, 200]
+    about = "/manual/about?model=gone&region=us"
+    described = anonymous().get(about)
+    expect described.int_at("size") == 150_000
+
+    expect statuses_for("model=z9") == [404, 404, 404]
+    expect statuses_for("model=r1") == [400, 400, 400]
+    expect statuses_for("model=r1&version=2") == [200, 200, 200]
+
+    (path, bytes) = file_on_disk(contents)
     remove_file(path)
-    expect statuses_for("gone") == [503, 503] and statuses_for("kept") == [200, 200]
+    expect statuses_for("model=gone") == [503, 503, 200]
+    expect anonymous().get(about).body == described.body
+    expect statuses_for("model=kept") == [200, 200, 200]
 
     kill()
     start([])
-    expect statuses_for("gone") == [503, 503] and statuses_for("kept") == [200, 200]
+    expect statuses_for("model=gone") == [503, 503, 200]
+    expect statuses_for("model=kept") == [200, 200, 200]
 
     write_file(path, bytes[..bytes.size - 5])
-    expect statuses_for("gone") == [503, 503]
+    expect statuses_for("model=gone") == [503, 503, 200]
+    write_file(path, concat([bytes, "x"]))
+    expect statuses_for("model=gone") == [503, 503, 200]
+
     write_file(path, bytes)
-    expect statuses_for("gone") == [200, 200]
+    expect statuses_for("model=gone") == [200, 200, 200]
+    expect anonymous().get("/manual?model=gone&region=us").bytes() == contents
   })
 }
 
@@ -1333,16 +1357,20 @@ test "whatever a file's length on disk, a download and its HEAD both answer, or 
       :grown_by(count) => bytes + List.filled(count, u8(0))
     }
 
+    described = anonymous().get("/manual/about?model=x1&region=eu")
     if left is some(changed) { write_file(path, changed) } else { remove_file(path) }
     sent = anonymous().get("/manual?model=x1&region=eu")
     head = anonymous().call("HEAD", "/manual?model=x1&region=eu", "")
-    about = anonymous().get("/manual/about?model=x1&region=eu")
     expect head.status() == sent.status() and head.body == ""
     if left == bytes {
-      expect sent.bytes() == contents and about.int_at("size") == contents.size
+      expect sent.status() == 200 and sent.bytes() == contents
     } else {
-      expect sent.status() == 503 and about.status() == 503 and about.body == sent.body
+      expect sent.status() == 503
     }
+
+    about = anonymous().get("/manual/about?model=x1&region=eu")
+    expect about.status() == 200 and about.body == described.body
+    expect about.int_at("size") == contents.size
   })
 }
 
