@@ -1,7 +1,10 @@
 # Notes
 
 ## Open questions
-None.
+- Is rule 15 meant for requests whose own headers rule out sending the file? They get 304, 412 or 416
+  before the file is opened (README.md lists them), and we've left them so. To give them 503, the server
+  would have to ignore those headers for intact files too, or look at the file in another way, which the
+  owner has ruled out.
 
 ## Rules that must always hold
 1. I get a manual that covers my device, and no published manual for it is more specific. If any

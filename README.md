@@ -83,6 +83,10 @@ while its file is missing or damaged. To avoid offering a dead download, a page 
 `HEAD /manual`. That doesn't read the file through, so changed bytes in a file of the right length may
 show only in the download, which then gets 503 or breaks off.
 
+Send that `HEAD` with no conditional headers, since some requests are answered before the file is opened,
+even if it's missing. A matching `If-None-Match` gets 304, an `If-Match` that doesn't match gets 412, and
+a download that's resumed past the file's end gets 416.
+
 Percent-encode names as in any query: the model S21+ is `S21%2B`. On every route, a model or a region
 gets 400 if a bare `+` is among the spaces at its end, as in `models=S21+,S22`, since that could mean a
 plus or a space. Before a name or inside one, a bare `+` is a space. So `S21+5G` means "S21 5G", and the

@@ -1374,6 +1374,31 @@ test "whatever a file's length on disk, a download and its HEAD both answer, or 
   })
 }
 
+test "a header that rules out sending the file is answered even while the file is missing" {
+  with_server(() => {
+    _ = published("gone", "")
+    path = "/manual?model=x1&region=eu"
+    etag = anonymous().get(path).header("etag")
+    remove_file(file_on_disk("gone").0)
+    resuming = anonymous().with_header("if-range", etag)
+    for method in ["GET", "HEAD"] {
+      expect anonymous().with_header("if-none-match", etag).call(method, path, "").status() == 304
+      expect anonymous().with_header("if-match", `"other"`).call(method, path, "").status() == 412
+
+      // These would be sent some of the file.
+      for client in [
+        anonymous().with_header("if-none-match", `"other"`),
+        anonymous().with_header("if-match", etag),
+        resuming.with_header("range", "bytes=2-"),
+      ] {
+        expect client.call(method, path, "").status() == 503
+      }
+    }
+
+    expect resuming.with_header("range", "bytes=99-").get(path).status() == 416
+  })
+}
+
 test "a customer who asks about a manual during a replacement is told of one edition or the other" {
   with_server(() => {
     (first, second) = (published("first", ""), held("second", ""))

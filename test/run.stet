@@ -133,6 +133,11 @@ pub fn run(manual_count: Int) {
   _ = exec.stop(server, :kill, 0s)
   server = start()
   if served(api, "large") != large { panic("the largest file is damaged") }
+  if api.send("/manual?model=large&region=eu", web.Request { method: "HEAD" }).status() != 200
+      or api.get("/manual/about?model=large&region=eu").json().at("size").int() != largest_file {
+    panic("the largest file should be on offer")
+  }
+
   for (model, contents) in [("m77", "m77"), ("f3499", "family"), ("unknown", "revised")] {
     if served(api, model) != contents.bytes { panic("a device got the wrong manual") }
   }
