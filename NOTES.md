@@ -1,11 +1,5 @@
 # Notes
 
-## Open questions
-- Is rule 15 meant for requests whose own headers rule out sending the file? They get 304, 412 or 416
-  before the file is opened (README.md lists them), and we've left them so. To give them 503, the server
-  would have to ignore those headers for intact files too, or look at the file in another way, which the
-  owner has ruled out.
-
 ## Rules that must always hold
 1. I get a manual that covers my device, and no published manual for it is more specific. If any
    published manual covers it, I get one.
@@ -26,7 +20,8 @@
 13. For the same request and the same library, `/manual/about` describes the manual that `/manual` sends,
     or both are refused, unless a file is missing or damaged on disk.
 14. A replacement never deletes a manual that shares no device with the one that it publishes.
-15. While a manual's file is missing or has the wrong length, both `GET /manual` and `HEAD /manual` get 503.
+15. While a manual's file is missing or has the wrong length, both `GET /manual` and `HEAD /manual` get 503,
+    unless the request's own headers rule out sending the file. Such a request keeps its 304, 412 or 416.
 
 ## Other rules
 - A lookup may leave out `made`, `version` or both, and an empty one counts as left out. It gets a manual
