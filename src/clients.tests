@@ -15,6 +15,19 @@ pub fn upload(title: Str, conditions: Str) -> Reply {
   writer().post("/manuals?title={title}&filename={title}.txt&{conditions}", title, :text)
 }
 
+// These upload a manual that has to be published, or has to be held, and return its id.
+pub fn published(title: Str, conditions: Str) -> Text {
+  reply = upload(title, conditions)
+  expect reply.status() == 201 and reply.text_at("status") == "published"
+  reply.text_at("id")
+}
+
+pub fn held(title: Str, conditions: Str) -> Text {
+  reply = upload(title, conditions)
+  expect reply.status() == 202 and reply.text_at("status") == "held"
+  reply.text_at("id")
+}
+
 pub fn publish(id: Str, query: Str = "") -> Reply {
   editor().post("/manuals/{id}/publish?{query}", "")
 }
@@ -26,6 +39,22 @@ pub fn replace_manual(old_id: Str, new_id: Str, query: Str = "") -> Reply {
 }
 
 pub fn add_product(conditions: Str) -> Reply { editor().post("/products?{conditions}", "") }
+
+// Adds a product, and returns its id.
+pub fn sold(conditions: Str) -> Text {
+  reply = add_product(conditions)
+  expect reply.status() == 201
+  reply.text_at("id")
+}
+
+// Adds two products that overlap, and returns their ids. The older is both televisions in de and us
+// from 2023, and the newer is the tv55 in de and jp from 2024.
+pub fn sell_televisions() -> (Text, Text) {
+  (
+    sold("models=TV43,tv55&regions=de,us&made_from=2023-01-01"),
+    sold("models=tv55&regions=de,jp&made_from=2024-01-01"),
+  )
+}
 
 pub fn remove_product(id: Str) -> Reply { editor().delete("/products/{id}") }
 

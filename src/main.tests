@@ -6,13 +6,13 @@ import server/access_test { Customer }
 import server/request_search
 import server/rules
 import server/scenarios {
-  Reply, TestClient, anonymous, as_user, checkpoint, count_files_containing, kill, main_host,
-  power_loss, remove_file, start, wait, write_file,
+  Reply, TestClient, anonymous, checkpoint, count_files_containing, kill, main_host, power_loss,
+  remove_file, start, wait, write_file,
 }
 import server/two_worlds
 import ./clients {
-  add_product, answer_to, editor, gaps, publish, query_at, query_of, remove, remove_product,
-  replace_manual, signed_in, title_for, upload, writer,
+  add_product, answer_to, editor, gaps, held, publish, published, query_at, query_of, remove,
+  remove_product, replace_manual, sell_televisions, signed_in, sold, title_for, upload, writer,
 }
 import ./model { Extent, Model }
 import ./sketch { Sketch, Step, points }
@@ -105,19 +105,6 @@ test "manuals are listed in pages, oldest first" {
     last = writer().get("/manuals?limit=2&from={first.text_at("next")}")
     expect last.int_at("manuals.size") == 1 and last.text_at("manuals.0.title") == "x3"
   })
-}
-
-// These upload a manual that has to be published, or has to be held, and return its id.
-fn published(title: Str, conditions: Str) -> Text {
-  reply = upload(title, conditions)
-  expect reply.status() == 201 and reply.text_at("status") == "published"
-  reply.text_at("id")
-}
-
-fn held(title: Str, conditions: Str) -> Text {
-  reply = upload(title, conditions)
-  expect reply.status() == 202 and reply.text_at("status") == "held"
-  reply.text_at("id")
 }
 
 test "an upload that partly overlaps another is held, with a device that both cover" {
@@ -846,13 +833,6 @@ test "a customer gets the manual for the name that they meant, or is refused if 
   })
 }
 
-// Adds a product, and returns its id.
-fn sold(conditions: Str) -> Text {
-  reply = add_product(conditions)
-  expect reply.status() == 201
-  reply.text_at("id")
-}
-
 fn product_ids(page: Reply) -> List<Text> {
   json.parse(page.body).at("products").list(product => product.at("id").text())
 }
@@ -966,14 +946,6 @@ test "a report refuses a parameter that it doesn't take" {
   })
 }
 
-// The ticket's products P and Q, which overlap.
-fn sell_televisions() -> (Text, Text) {
-  (
-    sold("models=TV43,tv55&regions=de,us&made_from=2023-01-01"),
-    sold("models=tv55&regions=de,jp&made_from=2024-01-01"),
-  )
-}
-
 test "with sold=true, the gaps are just the sold devices that have no manual" {
   with_server(() => {
     expect gaps("sold=true") == "[]"
@@ -1069,7 +1041,7 @@ test "a replacement's tie is sold even if only the manual that it removes covers
   })
 }
 
-// The model and the region of the device that a change was refused for, which has one of P's dates.
+// The model and the region of the sold television that a change was refused for.
 fn uncovered_television(refused: Reply) -> (Text, Text) {
   expect refused.status() == 409 and refused.text_at("error") == "would_uncover"
   expect refused.text_at("device.made") >= "2023-01-01"
@@ -1078,7 +1050,7 @@ fn uncovered_television(refused: Reply) -> (Text, Text) {
 
 test "a sold device keeps its last manual, unless an editor allows the gap" {
   with_server(() => {
-    (p, q) = sell_televisions()
+    (older, newer) = sell_televisions()
     base = published("base", "models=tv43,tv55&regions=de,uk,us")
     unknown = anonymous().get("/manual?model=z9&region=jp&made=2024-06-01&version=1")
     uncovered = anonymous().get("/manual?model=tv55&region=jp&made=2024-06-01&version=1")
@@ -1114,7 +1086,7 @@ test "a sold device keeps its last manual, unless an editor allows the gap" {
       == `[{"models":["tv43","tv55"],"regions":["de"],"made_from":"2023-01-01"}]`
 
     expect uncovered_television(remove(large)) is ("tv55", "us")
-    expect [p, q, p].map(id => remove_product(id).status()) == [204, 204, 404]
+    expect [older, newer, older].map(id => remove_product(id).status()) == [204, 204, 404]
     expect gaps("sold=true") == "[]" and remove(large).status() == 204
     newest = upload("z9", "models=z9")
     expect newest.status() == 201 and has_no_warning(newest)
