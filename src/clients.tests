@@ -81,23 +81,37 @@ pub fn query_at(reply: Reply, path: Str) -> Text {
   query_of(json.parse(reply.json_at(path)).root())
 }
 
-// The title of the manual that a customer is told of, if there is one.
-pub fn title_for(device: Str) -> Text? {
-  reply = anonymous().get("/manual/about?{device}")
-  if reply.status() == 404 { none } else { reply.text_at("title") }
+// A query with all four of a device's details.
+pub fn device(model: Str, region: Str, made: Str = "2024-06-01", version: Str = "1") -> Text {
+  "model={model}&region={region}&made={made}&version={version}"
 }
 
-// What both of the customers' routes answer: a manual's title, "no_manual", or "400" and a field.
-pub fn answer_to(query: Str) -> Text {
-  (sent, about) = (anonymous().get("/manual?{query}"), anonymous().get("/manual/about?{query}"))
-  expect sent.status() == about.status()
-  if sent.status() == 200 {
-    expect about.text_at("title") == sent.body
-    return sent.body
-  }
+// The routes that customers use.
+pub table Route | method: Str | path: Str {
+  download      | "GET"       | "/manual"
+  head          | "HEAD"      | "/manual"
+  about         | "GET"       | "/manual/about"
+}
 
-  expect sent.body == about.body
-  if sent.status() == 400 { return "400 {sent.text_at("field")}" }
-  expect sent.status() == 404
-  sent.text_at("error")
+pub fn ask(route: Route, query: Str, customer: TestClient = anonymous()) -> Reply {
+  reply = customer.call(route.method, "{route.path}?{query}", "")
+  if route is :head { expect reply.body == "" }
+  reply
+}
+
+// What a customer is told: a manual's title, "no_manual", or "400" and a field. The routes have to
+// agree, so the manual's contents have to be its title, as they are after `upload`.
+pub fn answer_to(query: Str, routes: [Route] = [:download, :about]) -> Text {
+  answers = routes.map(route => {
+    reply = ask(route, query)
+    is_described = route is :about and reply.status() == 200
+    (reply, if is_described { reply.text_at("title") } else { reply.body })
+  })
+
+  (reply, text) = answers[0]
+  expect answers.all(other => other.0.status() == reply.status() and other.1 == text)
+  if reply.status() == 200 { return text }
+  if reply.status() == 400 { return "400 {reply.text_at("field")}" }
+  expect reply.status() == 404 and reply.text_at("error") == "no_manual"
+  "no_manual"
 }

@@ -11,8 +11,9 @@ import server/scenarios {
 }
 import server/two_worlds
 import ./clients {
-  add_product, answer_to, editor, gaps, held, publish, published, query_at, query_of, remove,
-  remove_product, replace_manual, sell_televisions, signed_in, sold, title_for, upload, writer,
+  Route, add_product, answer_to, ask, device, editor, gaps, held, publish, published, query_at,
+  query_of, remove, remove_product, replace_manual, sell_televisions, signed_in, sold, upload,
+  writer,
 }
 import ./model { Extent, Model }
 import ./sketch { Sketch, Step, points }
@@ -145,17 +146,9 @@ test "when conflicting uploads arrive together, just one is published" {
   })
 }
 
-// The contents of the manual that a customer is sent, if there is one.
-fn served(model: Str, region: Str, made: Str = "2024-06-01", version: Str = "1") -> Text? {
-  reply = anonymous().get("/manual?model={model}&region={region}&made={made}&version={version}")
-  if reply.status() == 200 { return reply.body }
-  expect reply.status() == 404 and reply.text_at("error") == "no_manual"
-  none
-}
-
 test "a customer gets the most specific manual" {
   with_server(() => {
-    expect served("x1", "eu") is none
+    expect answer_to(device("x1", "eu")) == "no_manual"
     _ = published("europe", "models=x1&regions=eu,uk")
     _ = published(
       "batch",
@@ -163,16 +156,16 @@ test "a customer gets the most specific manual" {
     )
     _ = published("family", "models=x1,x2")
 
-    expect served("x1", "us") == "family" and served("x2", "eu") == "family"
-    expect served("X1", "+UK") == "europe"
-    expect served("x3", "eu") is none
-    expect served("x1", "eu", "2023-12-31", "1.9") == "europe"
-    expect served("x1", "eu", "2024-01-01", "1.9") == "batch"
-    expect served("x1", "eu", "2024-02-29", "1.10") == "batch"
-    expect served("x1", "eu", "2024-02-29", "1.8.99") == "europe"
-    expect served("x1", "eu", "2024-03-01", "1.10") == "europe"
-    expect served("x1", "eu", "9999-12-31", "999999.999999.999999") == "europe"
-    expect served("x1", "eu", "0000-01-01", "0") == "europe"
+    expect answer_to(device("x1", "us")) == "family" and answer_to(device("x2", "eu")) == "family"
+    expect answer_to(device("X1", "+UK")) == "europe"
+    expect answer_to(device("x3", "eu")) == "no_manual"
+    expect answer_to(device("x1", "eu", "2023-12-31", "1.9")) == "europe"
+    expect answer_to(device("x1", "eu", "2024-01-01", "1.9")) == "batch"
+    expect answer_to(device("x1", "eu", "2024-02-29", "1.10")) == "batch"
+    expect answer_to(device("x1", "eu", "2024-02-29", "1.8.99")) == "europe"
+    expect answer_to(device("x1", "eu", "2024-03-01", "1.10")) == "europe"
+    expect answer_to(device("x1", "eu", "9999-12-31", "999999.999999.999999")) == "europe"
+    expect answer_to(device("x1", "eu", "0000-01-01", "0")) == "europe"
   })
 }
 
@@ -180,16 +173,15 @@ test "a held upload isn't served, even where it has no rival" {
   with_server(() => {
     _ = published("x1", "models=x1")
     _ = held("eu", "regions=eu")
-    expect served("x1", "eu") == "x1" and served("x2", "eu") is none
+    expect answer_to(device("x1", "eu")) == "x1" and answer_to(device("x2", "eu")) == "no_manual"
   })
 }
 
 test "a customer can ask about a manual, and has to give the details that it depends on" {
   with_server(() => {
     _ = published("guide", "version_from=1")
-    path = "/manual/about?model=x1&region=eu&made=2024-06-01"
-    expect anonymous().get("{path}&version=1").text_at("title") == "guide"
-    expect anonymous().get(path).text_at("field") == "version"
+    expect answer_to("model=x1&region=eu&made=2024-06-01&version=1") == "guide"
+    expect answer_to("model=x1&region=eu&made=2024-06-01") == "400 version"
   })
 }
 
@@ -201,9 +193,9 @@ test "a held upload can be published once its overlap is settled" {
     expect refused.status() == 409 and refused.text_at("tie.device.model") == "x1"
 
     _ = published("both", "models=x1&regions=eu")
-    expect served("x2", "eu") is none
+    expect answer_to(device("x2", "eu")) == "no_manual"
     expect publish(id).status() == 204
-    expect served("x2", "eu") == "eu" and served("x1", "eu") == "both"
+    expect answer_to(device("x2", "eu")) == "eu" and answer_to(device("x1", "eu")) == "both"
     expect publish(id).text_at("error") == "not_held"
   })
 }
@@ -220,15 +212,15 @@ test "the manual that settles an overlap can be replaced, but not removed or nar
     narrower = held("narrower", "models=x1&regions=eu&version_before=2")
     expect remove(blocker).status() == 204
     expect replace_manual(both, narrower).text_at("tie.device.version") == "2.0.0"
-    expect served("x1", "eu") == "both"
+    expect answer_to(device("x1", "eu")) == "both"
 
     revised = held("revised", "models=x1&regions=eu")
     expect replace_manual(both, revised).status() == 204
-    expect served("x1", "eu") == "revised"
+    expect answer_to(device("x1", "eu")) == "revised"
     expect writer().get("/manuals/{both}").status() == 404
 
     expect remove(eu).status() == 204 and remove(revised).status() == 204
-    expect served("x1", "eu") == "x1"
+    expect answer_to(device("x1", "eu")) == "x1"
   })
 }
 
@@ -240,7 +232,7 @@ test "a held upload can be removed, but not replaced" {
     expect replace_manual("missing", id).status() == 404
     expect remove(id).status() == 204
     expect remove(id).status() == 404 and publish(id).status() == 404
-    expect served("x1", "eu") == "first"
+    expect answer_to(device("x1", "eu")) == "first"
   })
 }
 
@@ -257,14 +249,16 @@ test "a removal and an upload that are each safe can't both go through" {
 }
 
 test "a customer who asks during a replacement gets one edition or the other" {
+  route = each(Route.download, Route.about)
   with_server(() => {
     (first, second) = (published("first", ""), held("second", ""))
     _ = simulate(only: [], () => tasks.map_index(4, at => {
       if at == 0 {
         expect replace_manual(first, second).status() == 204
       } else {
-        expect served("x1", "eu") is some("first" | "second")
-        expect served("x1", "eu", made: "", version: "") is some("first" | "second")
+        for rest in ["&made=2024-06-01&version=1", "&made=&version=", ""] {
+          expect answer_to("model=x1&region=eu{rest}", [route]) is "first" | "second"
+        }
       }
     }))
   })
@@ -382,7 +376,7 @@ test "an uploaded page can't run in a customer's browser, or add headers" {
     client = writer().with_header("content-type", "text/html")
     path = "/manuals?title=a&filename=a%22%0D%0Ax-evil:+1"
     expect client.call_with_bytes("POST", path, "<script></script>").status() == 201
-    reply = anonymous().get("/manual?model=x1&region=eu&made=2024-06-01&version=1")
+    reply = ask(:download, device("x1", "eu"))
     expect reply.status() == 200 and reply.header("content-type").starts_with("text/plain")
     expect reply.header("content-disposition").contains("x-evil")
   })
@@ -406,7 +400,7 @@ test "whatever fails, an acknowledged upload is kept, and a retry doesn't save i
       id = retry.text_at("id")
       if replies[at].end is :status(201 | 202) { expect replies[at].text_at("id") == id }
       expect writer().get("/manuals/{id}/file").body == "edition{at}"
-      if retry.status() == 201 { expect served("x1", "eu") == "edition{at}" }
+      if retry.status() == 201 { expect answer_to(device("x1", "eu")) == "edition{at}" }
     }
   })
 }
@@ -418,13 +412,13 @@ test "whatever fails, a replacement is done whole or not at all, and stays if it
     power_loss()
     start([])
 
-    is_replaced = served("x1", "eu") == "second"
+    is_replaced = answer_to(device("x1", "eu")) == "second"
     if reply.end is :status(204) { expect is_replaced }
     expect writer().get("/manuals/{second}/file").body == "second"
     if is_replaced {
       expect writer().get("/manuals/{first}").status() == 404
     } else {
-      expect served("x1", "eu") == "first"
+      expect answer_to(device("x1", "eu")) == "first"
       expect writer().get("/manuals/{second}").text_at("status") == "held"
     }
   })
@@ -439,11 +433,12 @@ test "removing or replacing a manual deletes its file, but not another manual's 
 
     expect remove(ids[0]).status() == 204
     wait(1h)
-    expect count_files_containing(contents) == 1 and served("x2", "eu") == contents
+    expect count_files_containing(contents) == 1
+      and answer_to(device("x2", "eu"), [:download]) == contents
 
     expect replace_manual(ids[1], held("second", "models=x2")).status() == 204
     wait(1h)
-    expect count_files_containing(contents) == 0 and served("x2", "eu") == "second"
+    expect count_files_containing(contents) == 0 and answer_to(device("x2", "eu")) == "second"
   })
 }
 
@@ -456,7 +451,7 @@ fn use_every_route(model: Str) -> Customer {
   _ = held("fourth", "models={model}&version_from=1")
   _ = sold("models={model}&regions=eu,us&made_from=2023-01-01")
   _ = remove_product(sold("models={model}"))
-  _ = served(model, "eu")
+  _ = answer_to(device(model, "eu"))
   _ = answer_to("model={model}&region=us")
   Customer { people: [editor(), writer()] }
 }
@@ -482,7 +477,7 @@ test "conditions are shown as they were sent, and cover the devices that meet th
   with_server(() => {
     expect query_at(upload("a", drawn.query()), "coverage") == drawn.query()
     for point in points {
-      expect (title_for(point.query()) == "a") == drawn.covers(point)
+      expect answer_to(point.query()) == if drawn.covers(point) { "a" } else { "no_manual" }
     }
   })
 }
@@ -500,12 +495,12 @@ test "awkward names and extreme dates and versions mean the same when they're se
     coverage = query_at(upload("first", conditions), "coverage")
     second = upload("second", coverage)
     expect second.status() == 202 and query_at(second, "coverage") == coverage
-    expect title_for(query_at(second, "tie.device")) == "first"
+    expect answer_to(query_at(second, "tie.device")) == "first"
 
     conflict = editor().get("/reports/conflicts")
     expect conflict.int_at("held.0.conflicts.0.overlap.size") == 1
     expect query_at(conflict, "held.0.conflicts.0.overlap.0") == coverage
-    expect title_for(query_at(conflict, "held.0.conflicts.0.example")) == "first"
+    expect answer_to(query_at(conflict, "held.0.conflicts.0.example")) == "first"
 
     // Each gap can be asked about and then filled, without taking a device from the first manual.
     for gap in json.parse(gaps("")).root().items() {
@@ -513,7 +508,7 @@ test "awkward names and extreme dates and versions mean the same when they're se
       _ = published("filler", query_of(gap))
     }
 
-    expect gaps("") == "[]" and title_for(query_at(second, "tie.device")) == "first"
+    expect gaps("") == "[]" and answer_to(query_at(second, "tie.device")) == "first"
   })
 }
 
@@ -555,8 +550,8 @@ fn ask_as_a_customer(edit worlds: two_worlds.Worlds, models: [Str]) {
   for model in models {
     for region in ["eu", "us"] {
       for rest in ["&made=2024-06-01&version=1", ""] {
-        device = "model={model}&region={region}{rest}"
-        worlds.also_get(["/manual?{device}", "/manual/about?{device}"])
+        query = "model={model}&region={region}{rest}"
+        worlds.also_get(["/manual?{query}", "/manual/about?{query}"])
       }
     }
   }
@@ -636,7 +631,7 @@ test "a change that takes too long to check gets 422, and isn't saved" {
     power_loss()
     start([])
     expect writer().get("/manuals?limit=200").body == before
-    expect served("x1", "eu") == "general"
+    expect answer_to(device("x1", "eu")) == "general"
   })
 }
 
@@ -695,7 +690,7 @@ test "a misspelled `replaces` is refused, since the old edition would go on bein
     expect reply.status() == 400 and reply.text_at("field") == "replace"
 
     expect replace_manual(first, second).status() == 204
-    expect served("x1", "eu") == "second"
+    expect answer_to(device("x1", "eu")) == "second"
   })
 }
 
@@ -733,8 +728,8 @@ test "a name that ends in a bare + is refused, so the S21 and the S21+ keep thei
   with_server(() => {
     _ = published("base", "models=S21")
     _ = published("plus", "models=S21%2B")
-    expect served("S21%2B", "eu") == "plus"
-    for model in ["S21", "S21%20", "+S21"] { expect served(model, "eu") == "base" }
+    expect answer_to(device("S21%2B", "eu")) == "plus"
+    for model in ["S21", "S21%20", "+S21"] { expect answer_to(device(model, "eu")) == "base" }
 
     for (conditions, field) in [
       ("models=S21+&regions=eu", "models"),
@@ -750,15 +745,14 @@ test "a name that ends in a bare + is refused, so the S21 and the S21+ keep thei
     }
 
     expect writer().get("/manuals").int_at("manuals.size") == 2
-    expect served("S21", "eu") == "base"
+    expect answer_to(device("S21", "eu")) == "base"
 
-    for route in ["/manual", "/manual/about"] {
-      path = "{route}?made=2024-06-01&version=1"
-      refused = anonymous().get("{path}&model=S21+&region=eu")
+    for route in [Route.download, :about] {
+      refused = ask(route, device("S21+", "eu"))
       expect is_refused_for_a_plus(refused, "model")
-      unknown = anonymous().get("{path}&model=Z1+&region=eu")
+      unknown = ask(route, device("Z1+", "eu"))
       expect unknown.status() == 400 and unknown.body == refused.body
-      expect is_refused_for_a_plus(anonymous().get("{path}&model=S21&region=eu+"), "region")
+      expect is_refused_for_a_plus(ask(route, device("S21", "eu+")), "region")
     }
 
     _ = published("next", "models=S22")
@@ -769,7 +763,9 @@ test "a name that ends in a bare + is refused, so the S21 and the S21+ keep thei
     tablets = writer().post(path, "tablets", :text)
     expect tablets.status() == 201 and tablets.json_at("coverage.models") == `["galaxy tab","z9"]`
     expect tablets.text_at("title") == "Tablets " and tablets.text_at("filename") == "a "
-    for model in ["Galaxy+Tab", "GALAXY%20TAB"] { expect served(model, "eu") == "tablets" }
+    for model in ["Galaxy+Tab", "GALAXY%20TAB"] {
+      expect answer_to(device(model, "eu"), [:download]) == "tablets"
+    }
   })
 }
 
@@ -821,12 +817,12 @@ test "a customer gets the manual for the name that they meant, or is refused if 
       }
 
       asked = "{written_param(field, is_param_encoded)}={typed.written()}"
-      for route in ["/manual", "/manual/about"] {
-        reply = anonymous().get("{route}?{other}=x1&{asked}&made=2024-06-01&version=1")
+      for route in [Route.download, :about] {
+        reply = ask(route, "{other}=x1&{asked}&made=2024-06-01&version=1")
         if typed.meaning() is none {
           expect is_refused_for_a_plus(reply, field)
         } else {
-          expect (if route == "/manual" { reply.body } else { reply.text_at("title") }) == field
+          expect (if route is :download { reply.body } else { reply.text_at("title") }) == field
         }
       }
     }
@@ -926,7 +922,7 @@ test "an upload is warned of the models that no product has, unless the catalog 
 
     typo = upload("typo", "models=tv65,TV-55,tv55")
     expect typo.status() == 201 and typo.json_at("unknown_models") == `["tv-55","tv65"]`
-    expect served("tv-55", "de") == "typo"
+    expect answer_to(device("tv-55", "de")) == "typo"
     expect has_no_warning(writer().get("/manuals/{typo.text_at("id")}"))
 
     others = upload("others", "except_models=tv-43,tv55")
@@ -1052,10 +1048,10 @@ test "a sold device keeps its last manual, unless an editor allows the gap" {
   with_server(() => {
     (older, newer) = sell_televisions()
     base = published("base", "models=tv43,tv55&regions=de,uk,us")
-    unknown = anonymous().get("/manual?model=z9&region=jp&made=2024-06-01&version=1")
-    uncovered = anonymous().get("/manual?model=tv55&region=jp&made=2024-06-01&version=1")
+    unknown = ask(:download, device("z9", "jp"))
+    uncovered = ask(:download, device("tv55", "jp"))
     expect uncovered.status() == 404 and uncovered.body == unknown.body
-    expect served("tv43", "uk") == "base"
+    expect answer_to(device("tv43", "uk")) == "base"
 
     typo = published("typo", "models=tv-55")
     recent = published("recent", "models=tv43,tv55&regions=de,uk,us&made_from=2022-01-01")
@@ -1067,7 +1063,7 @@ test "a sold device keeps its last manual, unless an editor allows the gap" {
     expect uncovered_television(remove(recent)) is ("tv43" | "tv55", "de" | "us")
     expect uncovered_television(replace_manual(recent, large)) is ("tv43", "de" | "us")
       | ("tv55", "de")
-    expect writer().get("/manuals").body == before and served("tv43", "de") == "recent"
+    expect writer().get("/manuals").body == before and answer_to(device("tv43", "de")) == "recent"
 
     // This replacement would cause both a gap and a tie.
     american = upload("american", "regions=us")
@@ -1081,7 +1077,7 @@ test "a sold device keeps its last manual, unless an editor allows the gap" {
     }
 
     expect replace_manual(recent, large, "allow_gap=true").status() == 204
-    expect served("tv43", "de") is none
+    expect answer_to(device("tv43", "de")) == "no_manual"
     expect gaps("sold=true&regions=de")
       == `[{"models":["tv43","tv55"],"regions":["de"],"made_from":"2023-01-01"}]`
 
@@ -1107,7 +1103,8 @@ test "`allow_gap` takes no value but true" {
     }
 
     expect remove(first).text_at("error") == "would_uncover"  // A held upload covers nothing.
-    expect remove(first, "allow_gap=true").status() == 204 and served("x1", "eu") is none
+    expect remove(first, "allow_gap=true").status() == 204
+      and answer_to(device("x1", "eu")) == "no_manual"
     expect publish(second, "allow_gap=true").status() == 204
   })
 }
@@ -1117,11 +1114,9 @@ test "when a sold device's two manuals are removed together, one of them stays" 
     _ = sold("models=x1&regions=eu")
     ids = [published("general", ""), published("x1", "models=x1")]
     statuses = simulate(only: [], () => tasks.map_index(2, at => remove(ids[at]).status()))
-    expect statuses.sorted() == [204, 409] and served("x1", "eu") is not none
+    expect statuses.sorted() == [204, 409] and answer_to(device("x1", "eu")) is "general" | "x1"
   })
 }
-
-const other_details = "made=2024-06-01&version=1"
 
 test "a customer can leave out a date or a version that makes no difference" {
   with_server(() => {
@@ -1134,13 +1129,13 @@ test "a customer can leave out a date or a version that makes no difference" {
 
     expect answer_to("model=TV55&region=DE") == "german"
     expect answer_to("model=z9&region=de") == "no_manual"
-    for route in ["/manual", "/manual/about"] {
+    for route in [Route.download, :about] {
       for names in ["model=TV55&region=DE", "model=z9&region=de"] {
-        short = anonymous().get("{route}?{names}")
-        full = anonymous().get("{route}?{names}&{other_details}")
+        short = ask(route, "{names}")
+        full = ask(route, "{names}&made=2024-06-01&version=1")
         expect short.status() == full.status() and short.body == full.body
         expect short.header("content-type") == full.header("content-type")
-        if route == "/manual" and full.status() == 200 {
+        if route is :download and full.status() == 200 {
           expect short.header("content-disposition") == full.header("content-disposition")
         }
       }
@@ -1264,51 +1259,41 @@ fn file_on_disk(contents: [u8]) -> (Text, List<u8>) {
   (found[0].key, found[0].value)
 }
 
-// The statuses of a download, its HEAD and its description.
-fn statuses_for(device: Str) -> [Int; 3] {
-  query = "{device}&region=us"
-  sent = anonymous().get("/manual?{query}")
-  head = anonymous().call("HEAD", "/manual?{query}", "")
-  about = anonymous().get("/manual/about?{query}")
-  expect head.body == ""
-  [sent.status(), head.status(), about.status()]
-}
-
 test "while a manual's file is missing or has the wrong length, it's described but not sent" {
+  route = each(Route.all)
+  while_damaged = if route is :about { 200 } else { 503 }
+  (gone, kept) = ("model=gone&region=us", "model=kept&region=us")
   contents = List.filled_by(150_000, at => u8(at % 251))
   with_server(() => {
     uploads = "/manuals?title=gone&filename=gone.pdf&models=gone"
     expect writer().call_with_bytes("POST", uploads, contents).status() == 201
     _ = published("kept", "models=kept")
     _ = published("updated", "models=r1&version_from=2")
-    expect statuses_for("model=gone") == [200, 200, 200]
-    about = "/manual/about?model=gone&region=us"
-    described = anonymous().get(about)
+    expect ask(route, gone).status() == 200
+    described = ask(:about, gone)
     expect described.int_at("size") == 150_000
 
-    expect statuses_for("model=z9") == [404, 404, 404]
-    expect statuses_for("model=r1") == [400, 400, 400]
-    expect statuses_for("model=r1&version=2") == [200, 200, 200]
+    expect ask(route, "model=z9&region=us").status() == 404
+    expect ask(route, "model=r1&region=us").status() == 400
+    expect ask(route, "model=r1&region=us&version=2").status() == 200
 
     (path, bytes) = file_on_disk(contents)
     remove_file(path)
-    expect statuses_for("model=gone") == [503, 503, 200]
-    expect anonymous().get(about).body == described.body
-    expect statuses_for("model=kept") == [200, 200, 200]
+    expect ask(route, gone).status() == while_damaged and ask(route, kept).status() == 200
+    expect ask(:about, gone).body == described.body
 
     kill()
     start([])
-    expect statuses_for("model=gone") == [503, 503, 200]
-    expect statuses_for("model=kept") == [200, 200, 200]
+    expect ask(route, gone).status() == while_damaged and ask(route, kept).status() == 200
 
     write_file(path, bytes[..bytes.size - 5])
-    expect statuses_for("model=gone") == [503, 503, 200]
+    expect ask(route, gone).status() == while_damaged
     write_file(path, concat([bytes, "x"]))
-    expect statuses_for("model=gone") == [503, 503, 200]
+    expect ask(route, gone).status() == while_damaged
 
     write_file(path, bytes)
-    expect statuses_for("model=gone") == [200, 200, 200]
-    expect anonymous().get("/manual?model=gone&region=us").bytes() == contents
+    expect ask(route, gone).status() == 200
+    expect ask(:download, gone).bytes() == contents
   })
 }
 
@@ -1329,18 +1314,18 @@ test "whatever a file's length on disk, a download and its HEAD both answer, or 
       :grown_by(count) => bytes + List.filled(count, u8(0))
     }
 
-    described = anonymous().get("/manual/about?model=x1&region=eu")
+    described = ask(:about, "model=x1&region=eu")
     if left is some(changed) { write_file(path, changed) } else { remove_file(path) }
-    sent = anonymous().get("/manual?model=x1&region=eu")
-    head = anonymous().call("HEAD", "/manual?model=x1&region=eu", "")
-    expect head.status() == sent.status() and head.body == ""
+    sent = ask(:download, "model=x1&region=eu")
+    head = ask(:head, "model=x1&region=eu")
+    expect head.status() == sent.status()
     if left == bytes {
       expect sent.status() == 200 and sent.bytes() == contents
     } else {
       expect sent.status() == 503
     }
 
-    about = anonymous().get("/manual/about?model=x1&region=eu")
+    about = ask(:about, "model=x1&region=eu")
     expect about.status() == 200 and about.body == described.body
     expect about.int_at("size") == contents.size
   })
@@ -1349,40 +1334,25 @@ test "whatever a file's length on disk, a download and its HEAD both answer, or 
 test "a header that rules out sending the file is answered even while the file is missing" {
   with_server(() => {
     _ = published("gone", "")
-    path = "/manual?model=x1&region=eu"
-    etag = anonymous().get(path).header("etag")
+    query = "model=x1&region=eu"
+    etag = ask(:download, query).header("etag")
     remove_file(file_on_disk("gone").0)
     resuming = anonymous().with_header("if-range", etag)
-    for method in ["GET", "HEAD"] {
-      expect anonymous().with_header("if-none-match", etag).call(method, path, "").status() == 304
-      expect anonymous().with_header("if-match", `"other"`).call(method, path, "").status() == 412
+    for route in [Route.download, :head] {
+      expect ask(route, query, anonymous().with_header("if-none-match", etag)).status() == 304
+      expect ask(route, query, anonymous().with_header("if-match", `"other"`)).status() == 412
 
       // These would be sent some of the file.
-      for client in [
+      for customer in [
         anonymous().with_header("if-none-match", `"other"`),
         anonymous().with_header("if-match", etag),
         resuming.with_header("range", "bytes=2-"),
       ] {
-        expect client.call(method, path, "").status() == 503
+        expect ask(route, query, customer).status() == 503
       }
     }
 
-    expect resuming.with_header("range", "bytes=99-").get(path).status() == 416
-  })
-}
-
-test "a customer who asks about a manual during a replacement is told of one edition or the other" {
-  with_server(() => {
-    (first, second) = (published("first", ""), held("second", ""))
-    _ = simulate(only: [], () => tasks.map_index(4, at => {
-      if at == 0 {
-        expect replace_manual(first, second).status() == 204
-      } else {
-        for _ in 0..3 {
-          expect title_for("model=x1&region=eu") is some("first" | "second")
-        }
-      }
-    }))
+    expect ask(:download, query, resuming.with_header("range", "bytes=99-")).status() == 416
   })
 }
 

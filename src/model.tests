@@ -3,7 +3,7 @@ import json
 import server/scenarios { Reply, checkpoint }
 import ./clients {
   add_product, answer_to, editor, gaps, publish, query_at, query_of, remove, remove_product,
-  replace_manual, title_for, upload, writer,
+  replace_manual, upload, writer,
 }
 import ./sketch { Point, Sketch, Step, best_at, is_sold, partial_questions, points }
 
@@ -164,9 +164,10 @@ pub fn Model.check_manuals(self) {
   }
 }
 
-// The id of the manual that a customer is told of, in a list that's empty if there's none.
-fn Model.found_for(self, device: Str) -> List<Text> {
-  [@ids[title_for(device)?.to_int() else return []]]
+// The id of the manual that a customer gets, in a list that's empty if there's none.
+fn Model.found_for(self, query: Str) -> List<Text> {
+  answer = answer_to(query)
+  if answer == "no_manual" { [] } else { [@id(answer.to_int() else -1)] }
 }
 
 fn sketches_in(list: json.Node) -> List<Sketch> { list.list(area => Sketch.read(query_of(area))) }
@@ -178,11 +179,10 @@ pub fn Model.check_lookups(self) {
 pub fn Model.check_partial_lookups(self) {
   library = @published.map(number => @uploads[number])
   for question in partial_questions {
-    answer = answer_to(question.query())
     if question.needed_in(library) is some(detail) {
-      expect answer == "400 {detail.name}"
+      expect answer_to(question.query()) == "400 {detail.name}"
     } else {
-      found: List<Text> = if answer == "no_manual" { [] } else { [@id(answer.to_int() else -1)] }
+      found = @found_for(question.query())
       for point in question.points() { expect found == @best(@published, point) }
     }
   }
