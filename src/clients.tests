@@ -58,6 +58,10 @@ pub fn sell_televisions() -> (Text, Text) {
 
 pub fn remove_product(id: Str) -> Reply { editor().delete("/products/{id}") }
 
+pub fn product_ids(page: Reply) -> List<Text> {
+  json.parse(page.body).at("products").list(product => product.at("id").text())
+}
+
 pub fn gaps(scope: Str) -> Text { editor().get("/reports/gaps?{scope}").json_at("gaps") }
 
 // Writes conditions or a device from a reply as a query, with each field under its own name.
