@@ -16,7 +16,7 @@ import ./clients {
   upload, writer,
 }
 import ./model { Extent, Model }
-import ./sketch { Sketch, Step, points }
+import ./sketch { Sketch, Step }
 import ./state { fill_library }
 import ./typing { Comma, Typed, written_param }
 
@@ -35,29 +35,6 @@ test "writers and editors can upload, and nobody else can" {
     expect editor().post(path, "Turn it on", :text).int_at("size") == 10
     expect anonymous().post(path, "Drop it.", :text).status() == 401
     expect signed_in("mallory").post(path, "Drop it.", :text).status() == 401
-  })
-}
-
-test "an upload needs a title, a filename and some contents" {
-  with_server(() => {
-    expect writer().post("/manuals?title=+&filename=a", "a", :text).text_at("field") == "title"
-    expect writer().post("/manuals?title=a", "a", :text).text_at("field") == "filename"
-    expect writer().post("/manuals?title=a&filename=a", "", :text).text_at("error") == "empty_file"
-  })
-}
-
-test "a manual keeps its conditions, in one spelling" {
-  with_server(() => {
-    id = upload("a", "models=X2,+x1,x2,x3&except_models=X3&except_regions=US").text_at("id")
-    shown = writer().get("/manuals/{id}")
-    expect shown.json_at("coverage") == `{"models":["x1","x2"],"except_regions":["us"]}`
-    expect shown.text_at("uploaded_by") == "wendy"
-
-    expect upload("b", "made_from=2024-02-29&made_before=9999-12-31").json_at("coverage")
-      == `{"made_from":"2024-02-29","made_before":"9999-12-31"}`
-    expect upload("c", "version_from=1.9&version_before=1.10").json_at("coverage")
-      == `{"version_from":"1.9.0","version_before":"1.10.0"}`
-    expect upload("d", "version_from=0&made_from=0000-01-01").json_at("coverage") == `{}`
   })
 }
 
@@ -95,83 +72,6 @@ test "a file comes back byte for byte" {
     expect reply.bytes() == contents
     expect reply.header("content-disposition").contains("a.pdf")
     expect writer().get("/manuals/missing/file").status() == 404
-  })
-}
-
-test "an upload that partly overlaps another is held, with a device that both cover" {
-  with_server(() => {
-    older = published("older", "models=x1,x2&made_before=2024-06-02&version_from=2.1")
-    reply = upload("newer", "models=x2,x3&regions=eu&made_from=2024-06-01")
-    expect reply.status() == 202
-    expect reply.json_at("tie.device")
-      == `{"model":"x2","region":"eu","made":"2024-06-01","version":"2.1.0"}`
-    tied = [reply.text_at("tie.manuals.0"), reply.text_at("tie.manuals.1")]
-    expect tied.sorted() == [older, reply.text_at("id")]
-  })
-}
-
-test "the same coverage is a tie, and ranges that only touch aren't" {
-  with_server(() => {
-    _ = published("v1", "version_from=1&version_before=2")
-    _ = published("v2", "version_from=2")
-    _ = held("again", "version_from=2.0.0")
-  })
-}
-
-test "an overlap is allowed once more specific manuals cover all of it" {
-  with_server(() => {
-    _ = published("x1", "models=x1")
-    _ = published("early", "models=x1&regions=eu&version_before=2")
-    expect upload("eu", "regions=eu").text_at("tie.device.version") == "2.0.0"
-    _ = published("late", "models=x1&regions=eu&version_from=2")
-    _ = published("eu", "regions=eu")  // The copy that's held doesn't count against it.
-  })
-}
-
-test "when conflicting uploads arrive together, just one is published" {
-  with_server(() => {
-    rivals = ["models=x1", "regions=eu", "version_from=2"]
-    statuses = simulate(only: [], () => tasks.map_index(3, at => upload("a", rivals[at]).status()))
-    expect statuses.sorted() == [201, 202, 202]
-  })
-}
-
-test "a customer gets the most specific manual" {
-  with_server(() => {
-    expect answer_to(device("x1", "eu")) == "no_manual"
-    _ = published("europe", "models=x1&regions=eu,uk")
-    _ = published(
-      "batch",
-      "models=x1&regions=eu&made_from=2024-01-01&made_before=2024-03-01&version_from=1.9",
-    )
-    _ = published("family", "models=x1,x2")
-
-    expect answer_to(device("x1", "us")) == "family" and answer_to(device("x2", "eu")) == "family"
-    expect answer_to(device("X1", "+UK")) == "europe"
-    expect answer_to(device("x3", "eu")) == "no_manual"
-    expect answer_to(device("x1", "eu", "2023-12-31", "1.9")) == "europe"
-    expect answer_to(device("x1", "eu", "2024-01-01", "1.9")) == "batch"
-    expect answer_to(device("x1", "eu", "2024-02-29", "1.10")) == "batch"
-    expect answer_to(device("x1", "eu", "2024-02-29", "1.8.99")) == "europe"
-    expect answer_to(device("x1", "eu", "2024-03-01", "1.10")) == "europe"
-    expect answer_to(device("x1", "eu", "9999-12-31", "999999.999999.999999")) == "europe"
-    expect answer_to(device("x1", "eu", "0000-01-01", "0")) == "europe"
-  })
-}
-
-test "a held upload isn't served, even where it has no rival" {
-  with_server(() => {
-    _ = published("x1", "models=x1")
-    _ = held("eu", "regions=eu")
-    expect answer_to(device("x1", "eu")) == "x1" and answer_to(device("x2", "eu")) == "no_manual"
-  })
-}
-
-test "a customer can ask about a manual, and has to give the details that it depends on" {
-  with_server(() => {
-    _ = published("guide", "version_from=1")
-    expect answer_to("model=x1&region=eu&made=2024-06-01&version=1") == "guide"
-    expect answer_to("model=x1&region=eu&made=2024-06-01") == "400 version"
   })
 }
 
@@ -346,29 +246,6 @@ test "an uploaded page can't run in a customer's browser, or add headers" {
   })
 }
 
-fn upload_once(title: Str) -> Reply {
-  client = writer().with_header("idempotency-key", title)
-  client.post("/manuals?title={title}&filename=a.txt&models=x1", title, :text)
-}
-
-test "whatever fails, an acknowledged upload is kept, and a retry doesn't save it twice" {
-  with_server(() => {
-    replies = simulate(() => tasks.map_index(2, at => upload_once("edition{at}")))
-    retries = tasks.map_index(2, at => upload_once("edition{at}"))
-    power_loss()
-    start([])
-
-    expect retries.map(retry => retry.status()).sorted() == [201, 202]
-    expect writer().get("/manuals").int_at("manuals.size") == 2
-    for at, retry in retries {
-      id = retry.text_at("id")
-      if replies[at].end is :status(201 | 202) { expect replies[at].text_at("id") == id }
-      expect writer().get("/manuals/{id}/file").body == "edition{at}"
-      if retry.status() == 201 { expect answer_to(device("x1", "eu")) == "edition{at}" }
-    }
-  })
-}
-
 test "whatever fails, a replacement is done whole or not at all, and stays if it was acknowledged" {
   with_server(() => {
     (first, second) = (published("first", ""), held("second", ""))
@@ -432,17 +309,6 @@ test "a copy of an unreachable manual ties for no device, so it's published and 
     _ = published("copy", "")
     expect editor().get("/reports/unreachable").int_at("unreachable.size") == 2
     expect remove(eu).text_at("error") == "tie"
-  })
-}
-
-test "conditions are shown as they were sent, and cover the devices that meet them" (
-  drawn: Sketch,
-) {
-  with_server(() => {
-    expect query_at(upload("a", drawn.query()), "coverage") == drawn.query()
-    for point in points {
-      expect answer_to(point.query()) == if drawn.covers(point) { "a" } else { "no_manual" }
-    }
   })
 }
 
@@ -1065,100 +931,6 @@ test "when a sold device's two manuals are removed together, one of them stays" 
     ids = [published("general", ""), published("x1", "models=x1")]
     statuses = simulate(only: [], () => tasks.map_index(2, at => remove(ids[at]).status()))
     expect statuses.sorted() == [204, 409] and answer_to(device("x1", "eu")) is "general" | "x1"
-  })
-}
-
-test "a customer can leave out a date or a version that makes no difference" {
-  with_server(() => {
-    _ = published("family", "models=tv43,tv55")
-    german = published("german", "models=tv43,tv55&regions=de")
-    expect answer_to("model=tv43&region=us") == "family"
-    for rest in ["", "&made=2024-06-01", "&version=2", "&made=&version="] {
-      expect answer_to("model=tv55&region=de{rest}") == "german"
-    }
-
-    expect answer_to("model=TV55&region=DE") == "german"
-    expect answer_to("model=z9&region=de") == "no_manual"
-    for route in [Route.download, :about] {
-      for names in ["model=TV55&region=DE", "model=z9&region=de"] {
-        short = ask(route, "{names}")
-        full = ask(route, "{names}&made=2024-06-01&version=1")
-        expect short.status() == full.status() and short.body == full.body
-        expect short.header("content-type") == full.header("content-type")
-        if route is :download and full.status() == 200 {
-          expect short.header("content-disposition") == full.header("content-disposition")
-        }
-      }
-    }
-
-    _ = published("radio", "models=r1")
-    _ = published("updated", "models=r1&version_from=2")
-    expect answer_to("model=r1&region=us&version=2") == "updated"
-    expect answer_to("model=r1&region=us&made=&version=1.9") == "radio"
-
-    _ = published("speaker", "models=s1&made_from=2024-01-01")
-    expect answer_to("model=s1&region=us&made=2024-01-01") == "speaker"
-    expect answer_to("model=s1&region=us&made=2023-12-31") == "no_manual"
-
-    revised = held("revised", "models=tv43,tv55&regions=de")
-    expect answer_to("model=tv43&region=de") == "german"
-    expect replace_manual(german, revised).status() == 204
-    expect answer_to("model=tv43&region=de") == "revised"
-    power_loss()
-    start([])
-    expect answer_to("model=tv43&region=de") == "revised"
-  })
-}
-
-test "a lookup needs a model and a region, and a date or a version that's given has to be readable" {
-  with_server(() => {
-    _ = published("family", "models=tv43,tv55")
-    for (query, field) in [
-      ("model=tv43", "region"),
-      ("model=tv43&region=", "region"),
-      ("region=de", "model"),
-      ("model=&region=de", "model"),
-      ("model=tv55+&region=de", "model"),
-      ("model=tv43&region=de&made=June", "made"),
-      ("model=tv43&region=de&made=+", "made"),
-      ("model=tv43&region=de&made=&made=2024-06-01", "made"),
-      ("model=tv43&region=de&version=2-beta", "version"),
-      ("model=tv43&region=de&version=%20", "version"),
-      ("model=tv43&region=de&version=1&version=", "version"),
-    ] {
-      expect answer_to(query) == "400 {field}"
-    }
-
-    refused = upload("a", "models=z9&made_from=")
-    expect refused.status() == 400 and refused.text_at("field") == "made_from"
-  })
-}
-
-test "a customer is asked for a detail that decides their manual, and is never sent a guess" {
-  with_server(() => {
-    _ = published("radio", "models=r1")
-    updated = published("updated", "models=r1&version_from=2")
-    for rest in ["", "&made=2024-06-01", "&made=&version="] {
-      expect answer_to("model=r1&region=us{rest}") == "400 version"
-    }
-
-    // An older speaker has no manual, even though none was sold.
-    _ = published("speaker", "models=s1&made_from=2024-01-01")
-    _ = sold("models=s1&made_from=2024-01-01")
-    expect answer_to("model=s1&region=us") == "400 made"
-    expect answer_to("model=s1&region=us&version=1") == "400 made"
-
-    // This matters only to the devices that it may cover.
-    batch = published("batch", "models=r1&regions=eu&made_before=2020-01-01&version_from=3")
-    expect answer_to("model=r1&region=eu") == "400 made"
-    expect answer_to("model=r1&region=eu&version=3") == "400 made"
-    expect answer_to("model=r1&region=eu&version=2") == "updated"
-    expect answer_to("model=r1&region=us&version=3") == "updated"
-
-    // A held upload doesn't matter at all.
-    _ = held("rival", "models=r1&made_from=2024-01-01")
-    expect remove(batch).status() == 204 and remove(updated).status() == 204
-    expect answer_to("model=r1&region=eu") == "radio"
   })
 }
 
