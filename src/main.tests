@@ -1,4 +1,6 @@
-// These tests run the real server on a simulated network, disk and clock.
+// These tests run the real server on a simulated network, disk and clock. This file has those that
+// use every route, or that need a `main` of their own. The rest are in scenes/, by subject, and the
+// requests that they share are in clients.tests.
 import sim
 import server/access_test { Customer }
 import server/request_search
@@ -18,6 +20,7 @@ const tokens: [Str] = [
   "WRITER_TOKENS=wendy:token-that-belongs-to-wendy", "EDITOR_TOKENS=ed:token-that-belongs-to-ed",
 ]
 
+// Runs a scene on a fresh server, with one writer and one editor.
 pub fn with_server(scene: fn()) { scenarios.run(main, settings: tokens, scene) }
 
 // Uses each route once, so that the search has working requests to vary.

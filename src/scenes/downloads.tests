@@ -1,6 +1,6 @@
 // Sending a manual's file, even when it's missing or damaged on disk.
 import server/scenarios { anonymous, kill, main_host, remove_file, start, write_file }
-import ../clients { Route, ask, device, published, writer }
+import ../clients { Route, ask, device, held, published, replace_manual, writer }
 import ../main { with_server }
 
 with scenarios
@@ -24,6 +24,25 @@ test "an uploaded page can't run in a customer's browser, or add headers" {
     reply = ask(:download, device("x1", "eu"))
     expect reply.status() == 200 and reply.header("content-type").starts_with("text/plain")
     expect reply.header("content-disposition").contains("x-evil")
+  })
+}
+
+test "a download can be resumed or kept in a cache, until its manual is replaced" {
+  with_server(() => {
+    query = "model=x1&region=eu"
+    first = published("0123456789", "models=x1")
+    etag = ask(:download, query).header("etag")
+    resuming = anonymous().with_header("range", "bytes=4-").with_header("if-range", etag)
+    caching = anonymous().with_header("if-none-match", etag)
+    rest = ask(:download, query, resuming)
+    expect rest.status() == 206 and rest.body == "456789"
+    expect ask(:download, query, caching).status() == 304
+
+    expect replace_manual(first, held("abcdefghij", "models=x1")).status() == 204
+    for customer in [resuming, caching] {
+      whole = ask(:download, query, customer)
+      expect whole.status() == 200 and whole.body == "abcdefghij"
+    }
   })
 }
 

@@ -1,7 +1,7 @@
 // Which manual a customer gets, and which details they have to give.
 import server/scenarios { power_loss, start }
 import ../clients {
-  Route, answer_to, ask, device, held, published, remove, replace_manual, sold, upload,
+  Route, answer_to, ask, device, held, published, remove, replace_manual, sold, upload, writer,
 }
 import ../main { with_server }
 
@@ -35,6 +35,25 @@ test "a held upload isn't served, even where it has no rival" {
     _ = published("x1", "models=x1")
     _ = held("eu", "regions=eu")
     expect answer_to(device("x1", "eu")) == "x1" and answer_to(device("x2", "eu")) == "no_manual"
+  })
+}
+
+test "each part of a version is a whole number, so 1.05 is 1.5" {
+  with_server(() => {
+    reply = upload("a", "models=r1&version_from=1.05")
+    expect reply.status() == 201 and reply.text_at("coverage.version_from") == "1.5.0"
+    expect answer_to("model=r1&region=us&version=1.5") == "a"
+    expect answer_to("model=r1&region=us&version=1.10") == "a"
+    expect answer_to("model=r1&region=us&version=1.1") == "no_manual"
+  })
+}
+
+test "a manual's description is just its title, filename, size and hash" {
+  with_server(() => {
+    expect writer().post("/manuals?title=a&filename=a.txt&models=x1", "abc", :text).status() == 201
+    sha256 = "ba7816bf8f01cfea414140de5dae2223b00361a396177a9cb410ff61f20015ad"
+    expect ask(:about, "model=x1&region=eu").body
+      == `{"title":"a","filename":"a.txt","size":3,"sha256":"` + sha256 + `"}`
   })
 }
 
@@ -137,5 +156,18 @@ test "a customer is asked for a detail that decides their manual, and is never s
     _ = held("rival", "models=r1&made_from=2024-01-01")
     expect remove(batch).status() == 204 and remove(updated).status() == 204
     expect answer_to("model=r1&region=eu") == "radio"
+  })
+}
+
+test "two uploads of the same file are different manuals, so the version is still needed" {
+  with_server(() => {
+    for (title, versions) in [("old", "version_before=2"), ("new", "version_from=2")] {
+      path = "/manuals?title={title}&filename=a.txt&models=r1&{versions}"
+      expect writer().post(path, "the same bytes", :text).status() == 201
+    }
+
+    expect answer_to("model=r1&region=us") == "400 version"
+    expect answer_to("model=r1&region=us&version=1", [:about]) == "old"
+    expect answer_to("model=r1&region=us&version=2", [:about]) == "new"
   })
 }

@@ -1,4 +1,5 @@
 // The lists that come in pages: manuals, products and conflicts.
+import json
 import server/scenarios { Reply, kill, start }
 import ../clients {
   editor, held, product_ids, published, remove, remove_product, sold, upload, writer,
@@ -50,6 +51,24 @@ test "the report of conflicts comes in pages, which have each held upload once" 
     }
 
     expect found == expected
+  })
+}
+
+fn held_titles(page: Reply) -> List<Text> {
+  json.parse(page.body).at("held").list(upload => upload.at("manual").at("title").text())
+}
+
+test "the list of manuals and the report of conflicts take each other's `next`" {
+  with_server(() => {
+    _ = published("a", "models=x1")
+    for title in ["b", "c", "d"] { _ = held(title, "models=x1") }
+    next = writer().get("/manuals?limit=2").text_at("next")
+    expect held_titles(editor().get("/reports/conflicts?from={next}")) == ["c", "d"]
+
+    first = editor().get("/reports/conflicts?limit=2")
+    expect held_titles(first) == ["b", "c"]
+    rest = writer().get("/manuals?from={first.text_at("next")}")
+    expect rest.int_at("manuals.size") == 1 and rest.text_at("manuals.0.title") == "d"
   })
 }
 

@@ -1,4 +1,4 @@
-// Uploading a manual: what is stored, and when it is held.
+// Uploading a manual: what's stored, and when it's held.
 import tasks
 import server/scenarios { Reply, power_loss, start }
 import ../clients { answer_to, device, held, published, query_at, upload, writer }
@@ -12,6 +12,24 @@ test "an upload needs a title, a filename and some contents" {
     expect writer().post("/manuals?title=+&filename=a", "a", :text).text_at("field") == "title"
     expect writer().post("/manuals?title=a", "a", :text).text_at("field") == "filename"
     expect writer().post("/manuals?title=a&filename=a", "", :text).text_at("error") == "empty_file"
+  })
+}
+
+test "a title or a filename of over 200 characters is refused" {
+  with_server(() => {
+    title = "é".repeat(200)
+    path = "/manuals?title={title.percent_encode()}"
+    expect writer().post("{path}&filename=a", "a", :text).status() == 201
+    for (too_long, field) in [
+      ("{path}{"é".percent_encode()}&filename=a", "title"),
+      ("/manuals?title=a&filename={"a".repeat(201)}", "filename"),
+    ] {
+      refused = writer().post(too_long, "a", :text)
+      expect refused.status() == 400 and refused.text_at("field") == field
+    }
+
+    listed = writer().get("/manuals")
+    expect listed.int_at("manuals.size") == 1 and listed.text_at("manuals.0.title") == title
   })
 }
 
@@ -50,6 +68,16 @@ test "an upload that partly overlaps another is held, with a device that both co
       == `{"model":"x2","region":"eu","made":"2024-06-01","version":"2.1.0"}`
     tied = [reply.text_at("tie.manuals.0"), reply.text_at("tie.manuals.1")]
     expect tied.sorted() == [older, reply.text_at("id")]
+  })
+}
+
+test "a tie's example has a made-up model that the conditions don't leave out" {
+  with_server(() => {
+    _ = published("first", "except_models=other&regions=eu")
+    reply = upload("second", "except_models=other&regions=eu")
+    expect reply.status() == 202 and reply.json_at("tie.sold") == "false"
+    expect reply.text_at("tie.device.model") == "other-2"
+    expect reply.text_at("tie.device.region") == "eu"
   })
 }
 
