@@ -1,3 +1,4 @@
+import ./samples { listing }
 import ./sketch { Sketch, listings, partial_questions }
 
 test "a detail is needed just when the model's best manuals depend on it" (drawn: [Sketch?; 4]) {
@@ -18,5 +19,5 @@ test "a range that lacks only the first or the last value still needs its detail
   )
 
   asked = Details { model: "x1", region: "eu", made: none, version: none }
-  expect asked.needed_in([Listing { id: "a", coverage: Frozen.of(area) }]) == needed
+  expect asked.needed_in([listing("a", area)]) == needed
 }

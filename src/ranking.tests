@@ -1,7 +1,7 @@
 import tasks
 import ./coverage { Span }
 import ./details { Details }
-import ./names { Names }
+import ./samples { cpu, family, for_models, library_of, listing, only }
 import ./sketch { Point, Sketch, best_at, ids, listings, points }
 
 test "the best manuals for each device are the model's" (sketches: [Sketch; 6]) {
@@ -31,33 +31,25 @@ test "being smaller doesn't win if the coverage sticks out" {
 expect best_for(listings([Sketch {}, Sketch {}]), device).size == 2
 expect best_for([], device).is_empty()
 
-// A customer's request is stopped after 250 ms of CPU time, which a test measures by counting
-// steps.
+// A customer's request is stopped after 250 ms of CPU time.
 fn best_in_time(library: [Listing], asked: Device) -> List<Text> {
-  best = tasks.isolated(limits: tasks.Limits { cpu: :total(250ms) }, () => best_for(library, asked))
+  best = tasks.isolated(limits: cpu(250ms), () => best_for(library, asked))
   best.map(manual => manual.id)
 }
 
-fn only(listed: [Text]) -> Names { :only(Frozen.of(names.list_of(listed))) }
-
-fn listing(id: Str, area: Coverage) -> Listing { Listing { id, coverage: Frozen.of(area) } }
-
 test "a lookup is quick after the manual that settles thousands of overlaps has been replaced" {
-  bundles = List.filled_by(5_000, at => {
-    listing("{at}", Coverage { ..coverage.everything(), models: only(["charger", "m{at}"]) })
-  })
-
-  charger = listing("charger", Coverage { ..coverage.everything(), models: only(["charger"]) })
+  bundles = library_of(5_000, at => for_models(["charger", "m{at}"]))
+  charger = listing("charger", for_models(["charger"]))
   expect best_in_time(bundles + [charger], charger.coverage.example()) == ["charger"]
 }
 
 test "a lookup is quick when a large family of models has a manual for each of many versions" {
-  family = Coverage { ..coverage.everything(), models: only(List.filled_by(2_000, at => "m{at}")) }
-  library = List.filled_by(1_500, at => {
-    listing("{at}", Coverage { ..family, versions: Span { ..family.versions, from: at } })
+  general = family("m", 2_000)
+  library = library_of(1_500, at => {
+    Coverage { ..general, versions: Span { ..general.versions, from: at } }
   })
 
-  expect best_in_time(library, Device { ..family.example(), version: 9_999 }) == ["1499"]
+  expect best_in_time(library, Device { ..general.example(), version: 9_999 }) == ["1499"]
 }
 
 // How the other manuals for a device are broader than its best one.
@@ -88,15 +80,13 @@ test "a lookup is quick however its manuals overlap, and whichever came first" (
 ) {
   (count, family_size) = [(10_000, 1), (3_000, 100), (500, 3_500)][shape]
   best = Coverage {
-    models: only(List.filled_by(family_size, at => "m{at}")),
+    models: family("m", family_size).models,
     regions: only(["eu"]),
     made: Span { from: 20_000, before: 20_001 },
     versions: Span { from: 1, before: 2 },
   }
 
-  var library =
-    List.filled_by(count - 1, at => { listing("{at}", broader(best, breadths[at % 2], at)) })
-
+  var library = library_of(count - 1, at => broader(best, breadths[at % 2], at))
   library.insert(position % count, listing("best", best))
   if is_reversed { library.reverse() }
   expect best_in_time(library, best.example()) == ["best"]
@@ -104,7 +94,6 @@ test "a lookup is quick however its manuals overlap, and whichever came first" (
   // A lookup without a version first checks whether it's needed.
   Device { model, region, made, .. } = best.example()
   given = Details { model, region, made, version: none }
-  needed =
-    tasks.isolated(limits: tasks.Limits { cpu: :total(250ms) }, () => given.needed_in(library))
+  needed = tasks.isolated(limits: cpu(250ms), () => given.needed_in(library))
   expect needed is some(:version)
 }

@@ -1,36 +1,11 @@
 import random
 import tasks
-import server/attachments
 import ./coverage { Span }
 import ./names { Names }
-import ./state { Document, Product }
-
-// Adds a manual, which is numbered in the order that it came, and returns whether it was held.
-fn upload(edit state: State, area: Coverage) -> Bool {
-  document = Document {
-    title: "a",
-    filename: "a.txt",
-    media_type: "text/plain",
-    file: attachments.fake_file("a"),
-    uploaded_by: "wendy",
-    uploaded_at: Moment.epoch(),
-  }
-
-  id = state.manuals.size().zero_pad(5)
-  state.add(Listing { id, coverage: Frozen.of(area) }, document) is not none
+import ./samples {
+  cpu, family, for_model, for_version, library_of, listing, listings_of, only, upload,
 }
-
-fn family(prefix: Str, size: Int) -> Coverage {
-  models = names.list_of(List.filled_by(size, at => "{prefix}{at}"))
-  Coverage { ..coverage.everything(), models: :only(Frozen.of(models)) }
-}
-
-fn for_version(area: Coverage, number: Int) -> Coverage {
-  Coverage { ..area, versions: Span { from: number, before: number + 1 } }
-}
-
-// A request has 30 s. These tests allow far less, so that their libraries can be small.
-fn cpu(limit: Duration) -> tasks.Limits { tasks.Limits { cpu: :total(limit) } }
+import ./state { Product }
 
 test "a page of conflicts comes in time when many editions of a general manual are held" {
   set_time_limit(120s)
@@ -101,16 +76,12 @@ test "a page of conflicts comes in time when each rival's overlap is cut into ma
 // A full catalog, whose products each have a few models and regions, and a range of dates.
 fn full_catalog() -> Catalog {
   products = List.filled_by(2_000, at => {
-    regions = names.list_of(List.filled_by(3, next => "r{(at + next * 7) % 20}"))
+    regions = only(List.filled_by(3, next => "r{(at + next * 7) % 20}"))
     made = Span { from: at, before: 3_000 + at }
-    Frozen.of(Coverage { ..family("m{at}-", 3), regions: :only(Frozen.of(regions)), made })
+    Frozen.of(Coverage { ..family("m{at}-", 3), regions, made })
   })
 
   Catalog { products }
-}
-
-fn library_of(size: Int, area_at: fn(Int) -> Coverage) -> List<Listing> {
-  List.filled_by(size, at => Listing { id: "{at}", coverage: Frozen.of(area_at(at)) })
 }
 
 test "manuals for every product aren't compared with the whole catalog after each cut" {
@@ -153,7 +124,7 @@ test "products that overlap are sorted out once, and not again for each gap" {
 fn drawn_names(edit rng: random.Rng, prefix: Str, count: Int, of: Int) -> Names {
   var drawn = Set<Text>()
   while drawn.size < count { drawn.add("{prefix}{rng.below(of)}") }
-  :only(Frozen.of(names.list_of(drawn.keys())))
+  only(drawn.keys())
 }
 
 // Fills the catalog with products that each have some of m0 to m999, some of r0 to r199, and up to
@@ -171,10 +142,6 @@ fn sell_in_many_countries(edit state: State, model_count: Int = 10, region_count
 
     state.add_product("{at}", Product { coverage: Frozen.of(area) })
   }
-}
-
-fn for_model(number: Int) -> Coverage {
-  Coverage { ..coverage.everything(), models: :only(Frozen.of(["m{number}"])) }
 }
 
 // The devices of one model, in every region, on both sides of each date where its products change.
@@ -254,7 +221,7 @@ fn Sliver.areas(self) -> List<Coverage> {
   anything = coverage.everything()
   match self {
     :one_model => [for_model(7)]
-    :one_region => [Coverage { ..anything, regions: :only(Frozen.of(["r7"])) }]
+    :one_region => [Coverage { ..anything, regions: only(["r7"]) }]
     :one_day => [Coverage { ..anything, made: Span { from: 500, before: 501 } }]
     :a_day_of_each_model => List.filled_by(200, at => {
       Coverage { ..for_model(at), made: Span { from: at * 30, before: at * 30 + 1 } }
@@ -264,8 +231,6 @@ fn Sliver.areas(self) -> List<Coverage> {
     })
   }
 }
-
-fn listings_of(areas: [Coverage]) -> List<Listing> { library_of(areas.size, at => areas[at]) }
 
 test "whichever few devices have no manual, the gaps come in time, however products overlap" {
   set_time_limit(120s)
@@ -307,7 +272,7 @@ test "whatever an upload ties with, its conflicts come in time, however products
 test "products that overlap are sorted out once, and not shown again for each rival" {
   rival_count = each(500, 5_000)
   library = library_of(rival_count, at => for_version(coverage.everything(), at * 2))
-  held = Listing { id: "held", coverage: Frozen.of(family("m", 3)) }
+  held = listing("held", family("m", 3))
   sold = batches()
   found = tasks.isolated(limits: cpu(250ms), () => audit.conflicts(library, held, sold))
   expect found.size == rival_count and found.all(conflict => conflict.overlap.size == 1)
@@ -333,7 +298,7 @@ test "conflicts come in time when thousands of manuals each have one model and o
   })
 
   library = listings_of(local + [coverage.everything()])
-  held = Listing { id: "held", coverage: Frozen.of(coverage.everything()) }
+  held = listing("held", coverage.everything())
   sold = state.catalog()
   found = tasks.isolated(limits: ordinary_limits, () => audit.conflicts(library, held, sold))
   expect found.map(conflict => conflict.rival_id) == ["5000"]

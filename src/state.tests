@@ -1,15 +1,5 @@
+import ./samples { document, listing, only }
 import ./sketch { Sketch, Step, best_at, is_sold, point_of, points }
-
-fn document() -> Document {
-  Document {
-    title: "a",
-    filename: "a.txt",
-    media_type: "text/plain",
-    file: attachments.fake_file("a"),
-    uploaded_by: "wendy",
-    uploaded_at: Moment.epoch(),
-  }
-}
 
 fn product() -> Product {
   Product { coverage: Frozen.of(Sketch { models: 1 }.coverage()) }
@@ -63,7 +53,7 @@ test "any history of changes goes as the model says" (
       :upload(drawn) => {
         id = uploads.size
         uploads.push(drawn)
-        tie = state.add(Listing { id: "{id}", coverage: Frozen.of(drawn.coverage()) }, document())
+        tie = state.add(listing("{id}", drawn.coverage()), document())
         follow(
           edit published,
           published + [id],
@@ -122,7 +112,7 @@ fn add_held(edit state: State, id: Int) {
 pub fn fill_library(edit state: State, size: Int) {
   first = copy (state.manuals.all().values().first() else panic("there's no manual to copy"))
   for at in state.manuals.size()..size {
-    area = Coverage { ..first.coverage.value, models: :only(Frozen.of(["m{at}"])) }
+    area = Coverage { ..first.coverage.value, models: only(["m{at}"]) }
     state.manuals.insert("m{at}", Manual { ..first, coverage: Frozen.of(area) })
   }
 }

@@ -1,5 +1,5 @@
 import ./coverage { Span, all_dates }
-import ./names { Names }
+import ./samples { for_model, for_version, library_of, only }
 import ./sketch { Sketch, best_at, catalog_of, ids, is_sold, listings, points }
 
 test "each device in the area is in one cell, which has the model's best manuals" (
@@ -45,7 +45,7 @@ test "a survey is right when each model or region has its own manual" (
 ) {
   var library = listings(sketches)
   for edit manual in library {
-    own = Names.only(Frozen.of([manual.id]))
+    own = only([manual.id])
     manual.coverage.edit_value(area => if by_model {
       area.models = own
     } else {
@@ -72,22 +72,13 @@ test "a survey is right when each model or region has its own manual" (
 expect cells([], coverage.everything()) == [Cell { area: coverage.everything(), best: [] }]
 
 test "manuals for all models aren't surveyed again for each model" {
-  library = List.filled_by(400, at => {
-    area = if at % 2 == 0 {
-      Coverage {
-        ..coverage.everything(),
-        models: :only(Frozen.of(["m{at}"])),
-        made: Span { from: all_dates.from, before: at },
-      }
-    } else {
-      Coverage {
-        ..coverage.everything(),
-        made: Span { from: 1_000 + at, before: all_dates.before },
-        versions: Span { from: at, before: at + 1 },
-      }
+  library = library_of(400, at => if at % 2 == 0 {
+    Coverage { ..for_model(at), made: Span { ..all_dates, before: at } }
+  } else {
+    Coverage {
+      ..for_version(coverage.everything(), at),
+      made: Span { ..all_dates, from: 1_000 + at },
     }
-
-    Listing { id: "{at}", coverage: Frozen.of(area) }
   })
 
   expect cells(library, coverage.everything()).size < 10 * library.size
