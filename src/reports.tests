@@ -54,8 +54,8 @@ test "whatever makes held uploads costly, each page comes in time, and none is l
   expect found == List.filled_by(200, at => (manual_count + 1 + at).zero_pad(5))
 }
 
-test "a page of conflicts comes in time when each rival's overlap is cut into many products" {
-  set_time_limit(120s)
+// Each held upload ties with each published manual, in each of 200 products.
+fn with_ties_across_products(rival_count: Int, held_count: Int) -> State {
   var state = State()
   for at in 0..200 {
     area = Coverage { ..family("m{at}-", 3), made: Span { from: at, before: 1_000 + at } }
@@ -63,15 +63,36 @@ test "a page of conflicts comes in time when each rival's overlap is cut into ma
   }
 
   anything = coverage.everything()
-  rival_count = each(1, 20)
   for number in 0..rival_count { expect not upload(edit state, for_version(anything, number)) }
-  for _ in 0..200 {
+  for _ in 0..held_count {
     expect upload(edit state, Coverage { ..anything, made: Span { from: 0, before: 2_000 } })
   }
 
+  state
+}
+
+test "a page of conflicts comes in time when each rival's overlap is cut into many products" {
+  set_time_limit(120s)
+  rival_count = each(1, 20)
+  state = with_ties_across_products(rival_count, held_count: 200)
   page = tasks.isolated(limits: cpu(1s), () => HeldPage.of(state, Paging { limit: 200 }, sold_only))
   expect page.held[0].conflicts.map(conflict => conflict.overlap.size)
     == List.filled(rival_count, 200)
+}
+
+test "a large page of conflicts ends early, and the next goes on from there" {
+  set_time_limit(120s)
+  state = with_ties_across_products(rival_count: 20, held_count: 20)
+  var found = List<Held>(), from = ""
+  loop {
+    page = HeldPage.of(state, Paging { from, limit: 200 }, sold_only, max_effort: Int.max_value())
+    expect 0 < page.held.size < 20
+    found += page.held
+    from = page.next else break
+  }
+
+  expect found.map(shown => shown.manual.id) == List.filled_by(20, at => (20 + at).zero_pad(5))
+  expect found.all(shown => shown.conflicts.size == 20)
 }
 
 fn sold_conflicts(state: State, paging: Paging) -> HeldPage {
