@@ -20,6 +20,29 @@ pub fn Paging.page_of<Row: Copy + Owned, Item: Owned>(
   rows.all().page(@from, @limit, to_item)
 }
 
+// Makes an item for each of `ids`, which are in the table's order, and stops early if the items get
+// too large for a page. There's always room for the first. `page_of` looks past the end of its
+// page, but this never calls `to_item` for a row that isn't listed, so it suits items that are slow
+// to make.
+pub fn items_that_fit<Row: Copy + Owned, Item: Owned>(
+  rows: store.Table<Text, Row>,
+  ids: [Text],
+  to_item: fn(Text, Row) -> Item,
+) -> List<Item> {
+  (some(first), some(last)) = (ids.first(), ids.last()) else return []
+  wanted = Set.of(ids)
+  page = rows.all().from(first).through(last).page("", ids.size, (id, row) => {
+    if wanted.has(id) { some(to_item(id, row)) } else { none }
+  })
+
+  page.items
+}
+
+// The `next` of a page that ends with this row, or none if it's the table's last.
+pub fn cursor_after<Row: Copy + Owned>(rows: store.Table<Text, Row>, id: Text) -> Text? {
+  rows.all().from(id).page("", 1, (each, _) => each).next
+}
+
 // A cursor is a checksum of 4 bytes and an id of 32, in base64.
 const cursor_bytes = 36
 

@@ -9,7 +9,7 @@ import ./catalog { Catalog }
 import ./conditions { Conditions, CoverageView, DeviceView }
 import ./coverage { Coverage, Device }
 import ./merging
-import ./paging { PageSize, Paging }
+import ./paging { Paging, cursor_after, items_that_fit }
 import ./ranking { Listing }
 import ./state { database, State }
 import ./strict
@@ -119,26 +119,19 @@ fn Held.of(state: State, library: [Listing], upload: Listing, among: Catalog) ->
 const max_page_effort = 2_000_000  // About half a second.
 
 // Each held upload takes a survey, so a page only has as many as fit in `max_effort`, or else one.
-fn page_length(
-  state: State,
+fn within_effort(
+  uploads: [Listing],
   library: [Listing],
   among: Catalog,
-  paging: Paging,
   max_effort: Int,
-) -> PageSize {
-  uploads = paging.page_of(state.manuals, (id, manual) => {
-    if manual.status is not :held { return none }
-    manual.listing(id)
-  })
-
-  var length = 0, effort = 0
-  for upload in uploads.items {
+) -> [Listing] {
+  var effort = 0
+  for count, upload in uploads {
     effort += survey.effort(library, upload.coverage.value, among)
-    if effort > max_effort { break }
-    length += 1
+    if effort > max_effort { return uploads[..max(count, 1)] }
   }
 
-  max(length, 1)
+  uploads
 }
 
 // Published manuals never tie with each other, so every conflict belongs to a held upload.
@@ -149,18 +142,19 @@ fn HeldPage.of(
   max_effort: Int = max_page_effort,
 ) -> HeldPage {
   (library, among) = (state.published(), filter.devices(state))
-  length = page_length(state, library, among, paging, max_effort)
-  var count = 0
-  page = Paging { ..paging, limit: length }.page_of(state.manuals, (id, manual) => {
-    if manual.status is not :held { return none }
+  uploads = paging.page_of(state.manuals, (id, manual) => {
+    if manual.status is :held { manual.listing(id) } else { none }
+  })
 
-    // The store asks for one more than it returns, just to see whether there's another page.
-    count += 1
-    if count > length { return Held { manual: mention(state, id), conflicts: [] } }
+  ids = within_effort(uploads.items, library, among, max_effort).map(upload => upload.id)
+  held = items_that_fit(state.manuals, ids, (id, manual) => {
     Held.of(state, library, manual.listing(id), among)
   })
 
-  HeldPage { held: page.items, next: page.next }
+  // If time or room ran out, the next page starts with the first upload that was left out.
+  is_whole = held.size == uploads.items.size
+  next = if is_whole { uploads.next } else { cursor_after(state.manuals, ids[held.size - 1]) }
+  HeldPage { held, next }
 }
 
 fn conflicts(_: Editor, request: Request, paging: Paging, filter: Filter) -> http.Response {
