@@ -9,7 +9,7 @@ import ./catalog { Catalog }
 import ./coverage { Coverage, Device, share_a_device }
 import ./details { Detail, Details }
 import ./ranking { Listing }
-import ./ties { Tie }
+import ./ties { Change, Tie }
 
 pub const max_manuals = 10_000
 pub const max_products = 2_000
@@ -312,7 +312,7 @@ pub fn State.add(edit self, upload: Listing, document: Document) -> Tie? {
     other == upload.id or identical(@manuals.row(other), (old self).manuals.row(other))
   }
 
-  tie = ties.after_adding(@published(), upload, @catalog())
+  tie = Change { added: upload }.outcome(@published(), @catalog()).tie
   status = if tie is none { Status.published } else { Status.held }
   @manuals.insert(upload.id, Manual {
     status,
@@ -323,36 +323,25 @@ pub fn State.add(edit self, upload: Listing, document: Document) -> Tie? {
   tie
 }
 
-// Says why a published manual can't be removed, or replaced by a held `edition`.
-fn State.refusal_to_remove(
-  self,
-  removed: Listing,
-  edition: Listing?,
-  allows_gap: Bool,
-) -> Refusal? {
-  proved require @is_published(removed)
-  proved require if edition is some(added) { @is_held(added) }
+// Says why an editor's change can't be made. A tie comes before a gap.
+fn State.refusal_of(self, change: Change, allows_gap: Bool) -> Refusal? {
+  proved require if change.added is some(added) { @is_held(added) }
+  proved require if change.removed is some(removed) { @is_published(removed) }
   claim if result is some(refusal) {
-    @justifies(refusal, edition?.id, removed.id, allows_gap)
+    @justifies(refusal, change.added?.id, change.removed?.id, allows_gap)
   } else {
-    @permits(edition?.id, removed.id, allows_gap)
+    @permits(change.added?.id, change.removed?.id, allows_gap)
   }
 
   (library, sold) = (@published(), @catalog())
-  var changed = library.filter(manual => manual != removed)
-  if edition is some(added) { changed.push(added) }
-  proof ties_are_the_lists(self, library, changed, edition?.id, removed.id)
-
-  found = if edition is some(added) {
-    ties.after_replacing(library, removed, added, sold)
-  } else {
-    ties.after_removing(library, removed, sold)
-  }
-
-  prove ties.is_verdict(found, library, changed, sold)
-  if found is some(tie) { return :tie(tie) }
+  after = change.outcome(library, sold)
+  proof ties_are_the_lists(self, library, after.library, change.added?.id, change.removed?.id)
+  if after.tie is some(tie) { return :tie(tie) }
   if allows_gap { return none }
-  :would_uncover(try audit.gap_example(changed, removed.coverage.value, sold))
+
+  // Only the devices of a manual that's removed can lose their last one.
+  removed = try change.removed
+  :would_uncover(try audit.gap_example(after.library, removed.coverage.value, sold))
 }
 
 // Publishes a held upload, and removes the manual that it replaces, if any. If that would cause a
@@ -401,6 +390,7 @@ pub fn State.publish(edit self, id: Str, replaces: Text?, allows_gap: Bool) -> R
     fail error.conflict("That manual is already published.", code: "not_held")
   }
 
+  var change = Change { added: manual.listing(id) }
   if replaces is some(old_id) {
     replaced = error.found(@manuals.get(old_id))
     if replaced.status is not :published {
@@ -414,15 +404,11 @@ pub fn State.publish(edit self, id: Str, replaces: Text?, allows_gap: Bool) -> R
       )
     }
 
-    refusal = @refusal_to_remove(replaced.listing(old_id), manual.listing(id), allows_gap)
-    if refusal is not none { return refusal }
-    @manuals.remove(old_id)
-  } else {
-    (library, added) = (@published(), manual.listing(id))
-    proof ties_are_the_lists(self, library, library + [added], id, none)
-    if ties.after_adding(library, added, @catalog()) is some(tie) { return :tie(tie) }
+    change.removed = replaced.listing(old_id)
   }
 
+  if @refusal_of(change, allows_gap) is some(refusal) { return refusal }
+  if replaces is some(old_id) { @manuals.remove(old_id) }
   @manuals.put(id, Manual { ..manual, status: :published })
   prove every listing: Listing {
     @is_published(listing) == (old self).would_publish(listing, id, replaces)
@@ -452,8 +438,8 @@ pub fn State.remove(edit self, id: Str, allows_gap: Bool) -> Refusal? {
 
   manual = error.found(@manuals.get(id))
   if manual.status is :published {
-    refusal = @refusal_to_remove(manual.listing(id), none, allows_gap)
-    if refusal is not none { return refusal }
+    change = Change { removed: manual.listing(id) }
+    if @refusal_of(change, allows_gap) is some(refusal) { return refusal }
   }
 
   @manuals.remove(id)

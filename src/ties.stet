@@ -19,6 +19,15 @@ pub spec fn without(library: [Listing], removed: Listing) -> [Listing] {
   library.filter(manual => manual != removed)
 }
 
+// A change to the published manuals. A replacement has both parts, and is judged as a whole, since
+// it may be safe when neither part would be on its own.
+pub data Change { added: Listing? = none, removed: Listing? = none }
+
+pub spec fn Change.leaves(self, library: [Listing]) -> [Listing] {
+  kept = if @removed is some(manual) { without(library, manual) } else { library }
+  if @added is some(manual) { kept + [manual] } else { kept }
+}
+
 spec fn has_no_ties_in(library: [Listing], areas: [Coverage], among: Catalog) -> Bool {
   every area in areas {
     every tie: Tie {
@@ -70,27 +79,17 @@ pub spec fn is_verdict(found: Tie?, before: [Listing], after: [Listing], sold: C
   }
 }
 
-pub fn after_adding(library: [Listing], added: Listing, sold: Catalog) -> Tie? {
-  claim is_verdict(result, library, library + [added], sold)
+// The library as it would be after a change, and a tie that the change would give it.
+pub data Outcome { library: List<Listing>, tie: Tie? }
 
-  find_in(library + [added], [added.coverage.value], sold)
-}
+pub fn Change.outcome(self, library: [Listing], sold: Catalog) -> Outcome {
+  claim result.library == @leaves(library)
+  claim is_verdict(result.tie, library, @leaves(library), sold)
 
-pub fn after_removing(library: [Listing], removed: Listing, sold: Catalog) -> Tie? {
-  claim is_verdict(result, library, without(library, removed), sold)
+  var changed = library.filter(manual => @removed != manual)
+  if @added is some(manual) { changed.push(manual) }
 
-  find_in(library.filter(manual => manual != removed), [removed.coverage.value], sold)
-}
-
-// A swap may be safe when neither of its halves would be on its own.
-pub fn after_replacing(
-  library: [Listing],
-  removed: Listing,
-  added: Listing,
-  sold: Catalog,
-) -> Tie? {
-  claim is_verdict(result, library, without(library, removed) + [added], sold)
-
-  changed = library.filter(manual => manual != removed) + [added]
-  find_in(changed, [added.coverage.value, removed.coverage.value], sold)
+  affected = [@added, @removed].filter_map(manual => manual?.coverage.value)
+  tie = find_in(changed, affected, sold)
+  Outcome { library: changed, tie }
 }
