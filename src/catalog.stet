@@ -149,7 +149,7 @@ pub fn Catalog.tidied_in(self, area: Coverage, wanted: Catalog, max_cuts: Int?) 
       cuts_left = count - 1
     }
 
-    (a, b) = cuts.halve_by_names_first(portion.area, portion.sold.products)
+    (a, b) = cuts.halve(portion.area, portion.sold.products, :names_first)
     waiting.push(portion.part(b))
     waiting.push(portion.part(a))
   }

@@ -114,8 +114,8 @@ fn work_after(halves: (Coverage, Coverage), sample: [read Coverage]) -> Int {
     + sample.count(manual => manual.overlaps(halves.1)).pow(2)
 }
 
-// Cuts an area in two, given the manuals that cover some of it but not all.
-pub fn halve(area: Coverage, crossing: [Frozen<Coverage>]) -> (Coverage, Coverage) {
+// Cuts an area along whichever edge seems to share the manuals most evenly between the halves.
+fn halve_evenly(area: Coverage, crossing: [Frozen<Coverage>]) -> (Coverage, Coverage) {
   require not crossing.is_empty()
   proved require every manual in crossing { crosses(manual.value, area) }
   claim are_halves(result.0, result.1, area)
@@ -164,46 +164,58 @@ fn names_alone(manual: Coverage) -> Coverage {
   Coverage { ..manual, made: all_dates, versions: all_versions }
 }
 
-// Cuts an area whose pieces will each be shown with their products. It only cuts a range of dates
-// or versions for a manual that has all of the area's models and regions. Otherwise each product
-// would be cut at the edges of thousands of manuals that don't apply to it.
-pub fn halve_by_names_first(area: Coverage, crossing: [Frozen<Coverage>]) -> (Coverage, Coverage) {
-  require not crossing.is_empty()
-  proved require every manual in crossing { crosses(manual.value, area) }
-  claim are_halves(result.0, result.1, area)
-  claim never panics
-
-  general = crossing.filter(manual => has_all_names(manual.value, area))
-  if not general.is_empty() { return halve(area, general) }
-
-  widened = crossing.map(manual => Frozen.of(names_alone(manual.value)))
-  prove every manual in widened { not area.is_inside(manual.value) }
-  halve(area, widened)
-}
-
-// Like `halve_by_names_first`, but it only cuts between regions for a manual that has all of the
-// area's models. Mixing the two kinds of cut would leave a product in a piece for each pair of
-// them.
-pub fn halve_by_models_first(area: Coverage, crossing: [Frozen<Coverage>]) -> (Coverage, Coverage) {
-  require not crossing.is_empty()
-  proved require every manual in crossing { crosses(manual.value, area) }
-  claim are_halves(result.0, result.1, area)
-  claim never panics
-
-  if crossing.any(manual => area.models.is_inside(manual.models)) {
-    return halve_by_names_first(area, crossing)
-  }
-
-  widened = crossing.map(manual => Frozen.of(models_alone(manual.value)))
-  prove every manual in widened { not area.is_inside(manual.value) }
-  halve(area, widened)
-}
-
 // The same models, in any region, with any date and any version.
 fn models_alone(manual: Coverage) -> Coverage {
   claim lies_inside(manual, result) and result.models == manual.models
 
   Coverage { ..coverage.everything(), models: manual.models }
+}
+
+// Which edges an area is cut along first.
+pub type Order =
+  // Whichever shares the manuals most evenly.
+  | any_edge
+  // A range of dates or versions is only cut for a manual that has all of the area's models and
+  // regions. Otherwise a product would be cut at the edges of thousands that don't apply to it.
+  | names_first
+  // The same, and regions are only cut if a manual has all of the area's models. Mixing those two
+  // kinds of cut would leave a product in a piece for each pair of them.
+  | models_first
+
+// For cutting by names first. Returns the manuals whose edges the next cut may follow, widened to
+// leave out any edges that have to wait.
+fn guides(
+  area: Coverage,
+  crossing: [Frozen<Coverage>],
+  models_first: Bool,
+) -> List<Frozen<Coverage>> {
+  proved require every manual in crossing { crosses(manual.value, area) }
+  claim every guide in result { crosses(guide.value, area) }
+  claim result.is_empty() == crossing.is_empty()
+
+  if models_first and not crossing.any(manual => area.models.is_inside(manual.models)) {
+    widened = crossing.map(manual => Frozen.of(models_alone(manual.value)))
+    prove every manual in widened { not area.is_inside(manual.value) }
+    return widened
+  }
+
+  general = crossing.filter(manual => has_all_names(manual.value, area))
+  if not general.is_empty() { return general }
+
+  widened = crossing.map(manual => Frozen.of(names_alone(manual.value)))
+  prove every manual in widened { not area.is_inside(manual.value) }
+  widened
+}
+
+// Cuts an area in two, given the manuals that cover some of it but not all.
+pub fn halve(area: Coverage, crossing: [Frozen<Coverage>], order: Order) -> (Coverage, Coverage) {
+  require not crossing.is_empty()
+  proved require every manual in crossing { crosses(manual.value, area) }
+  claim are_halves(result.0, result.1, area)
+  claim never panics
+
+  if order is :any_edge { return halve_evenly(area, crossing) }
+  halve_evenly(area, guides(area, crossing, models_first: order is :models_first))
 }
 
 // Whether cutting between models would leave these in far fewer pieces than cutting between

@@ -129,6 +129,22 @@ fn Patch.products(self) -> Frozen<Catalog> {
   if near_count * 4 > tried.size { @among } else { Frozen.of(@among.near(@area)) }
 }
 
+// Chooses how to cut the patch, given a product that has some of it.
+fn Patch.cut_order(
+  self,
+  product: Coverage,
+  may_be_wanted: Bool,
+  has_few_models: Bool,
+) -> cuts.Order {
+  // If only examples are needed, or one product has the whole patch, its pieces won't be cut into
+  // products. Then even cuts are best, since they end the search soonest.
+  if not may_be_wanted or @area.is_inside(product) { return :any_edge }
+
+  // Otherwise each cut through a product adds a part to the answer, so it starts with the cuts that
+  // go through the fewest.
+  if has_few_models { :models_first } else { :names_first }
+}
+
 // A cell that's wanted in full, with the products that it's still to be cut into.
 data Plot { cell: Cell, among: Frozen<Catalog> }
 
@@ -233,16 +249,8 @@ fn divide(
         examples.push(Cell { area: patch.area.intersection(product.value), best })
       }
     } else {
-      edges = crossing.map(manual => manual.coverage)
-      needs_every_product = focus.may_want(best) and not patch.area.is_inside(product.value)
-      (a, b) = if needs_every_product and has_few_models {
-        cuts.halve_by_models_first(patch.area, edges)
-      } else if needs_every_product {
-        cuts.halve_by_names_first(patch.area, edges)
-      } else {
-        cuts.halve(patch.area, edges)
-      }
-
+      order = patch.cut_order(product.value, focus.may_want(best), has_few_models)
+      (a, b) = cuts.halve(patch.area, crossing.map(manual => manual.coverage), order)
       candidates = crossing + best
       waiting.push(Patch { area: b, candidates, among: nearby })
       waiting.push(Patch { area: a, candidates, among: nearby })
