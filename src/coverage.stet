@@ -121,6 +121,32 @@ pub fn Coverage.overrides(self, other: Coverage) -> Bool {
   @is_inside(other) and not other.is_inside(self)
 }
 
+pub spec fn are_near(others: [Frozen<Coverage>], area: Coverage) -> Bool {
+  every other in others {
+    share_a_device(other.value, area) and (others.size == 1 or not lies_inside(area, other.value))
+  }
+}
+
+// Keeps those that have some of the area's devices, or just one if that has them all.
+pub fn near(others: [Frozen<Coverage>], area: Coverage) -> List<Frozen<Coverage>> {
+  claim every device: Device {
+    if area.holds(device) {
+      (any other in result { other.holds(device) }) == any other in others { other.holds(device) }
+    }
+  }
+
+  claim are_near(result, area)
+
+  var kept = List<Frozen<Coverage>>()
+  for other in others {
+    if not other.overlaps(area) { continue }
+    if area.is_inside(other.value) { return [other] }
+    kept.push(other)
+  }
+
+  kept
+}
+
 pub spec fn Coverage.member(self) -> Device {
   claim @holds(result)
 

@@ -4,6 +4,7 @@ import ./catalog { Catalog }
 import ./coverage { Coverage, Device, lies_inside }
 import ./cuts
 import ./ranking { Listing, beats, is_best }
+import ./tidying { Wanted }
 
 // Devices that all have the same best manuals.
 pub data Cell { area: Coverage, best: List<Listing> }
@@ -298,8 +299,9 @@ fn tidied(
   // A cut takes as long as two parts, and a few cuts for each product are always worth trying.
   size_to_beat = if focus is :tied_with(_) { some(part_count(plots)) } else { none }
   max_cuts = size_to_beat.map(size => size / 2 + 4 * nearby.products.size)
-  wanted = Catalog { products: plots.map(plot => Frozen.of(plot.cell.area)) }
-  (found, _) = divide(library, area, try nearby.tidied_in(area, wanted, max_cuts), focus)
+  wanted = Wanted { areas: plots.map(plot => Frozen.of(plot.cell.area)) }
+  tidy_products = try tidying.tidy(nearby, area, wanted, max_cuts)
+  (found, _) = divide(library, area, tidy_products, focus)
   if size_to_beat is some(size) and part_count(found) > size { none } else { found }
 }
 
