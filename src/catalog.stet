@@ -2,7 +2,7 @@
 import ./coverage { Coverage, Device }
 import ./merging
 
-// The products may overlap or repeat.
+// The products may overlap or repeat. A search may keep only those that matter to it.
 pub data Catalog { products: List<Frozen<Coverage>> }
 
 pub spec fn Catalog.holds(self, device: Device) -> Bool {

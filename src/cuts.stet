@@ -114,6 +114,10 @@ fn work_after(halves: (Coverage, Coverage), sample: [read Coverage]) -> Int {
     + sample.count(manual => manual.overlaps(halves.1)).pow(2)
 }
 
+// A cut is even enough if it leaves no more work than this. One that shares the sample equally
+// leaves half of its square, and one that only peels off a manual leaves nearly all of it.
+const even_enough_work = sample_size * sample_size * 3 / 4
+
 // Cuts an area along whichever edge seems to share the manuals most evenly between the halves.
 fn halve_evenly(area: Coverage, crossing: [Frozen<Coverage>]) -> (Coverage, Coverage) {
   require not crossing.is_empty()
@@ -133,7 +137,7 @@ fn halve_evenly(area: Coverage, crossing: [Frozen<Coverage>]) -> (Coverage, Cove
       .min_by(halves => work_after(halves, sample))
     else panic("a manual that covers part of an area has an edge inside it")
 
-  is_even_enough = work_after(best, sample) <= sample_size * sample_size * 3 / 4
+  is_even_enough = work_after(best, sample) <= even_enough_work
   if crossing.size <= sample_size or is_even_enough { return best }
 
   // If each manual has models of its own, cuts along edges only peel off one manual at a time.
@@ -218,9 +222,12 @@ pub fn halve(area: Coverage, crossing: [Frozen<Coverage>], order: Order) -> (Cov
   halve_evenly(area, guides(area, crossing, models_first: order is :models_first))
 }
 
+// Models count as few if more than this many regions are listed for each.
+const regions_per_model = 4
+
 // Whether cutting between models would leave these in far fewer pieces than cutting between
 // regions.
 pub fn have_few_models(areas: [Frozen<Coverage>]) -> Bool {
-  4 * areas.sum(area => i128(area.models.listed().size))
+  regions_per_model * areas.sum(area => i128(area.models.listed().size))
     < areas.sum(area => i128(area.regions.listed().size))
 }

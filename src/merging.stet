@@ -84,7 +84,9 @@ fn merge_along(areas: [Coverage], axis: Axis) -> List<Coverage> {
   }
 }
 
-// Joins areas that don't overlap until no two can be joined. That isn't always the fewest possible.
+// Describes the same devices in as few areas as it can find, which isn't always the fewest
+// possible. If the areas don't overlap, as with gaps, then nor do the result's, and no two of those
+// could be joined. The pieces of a sold tie may overlap, and then some of the result's may too.
 pub fn merge(areas: [Coverage]) -> List<Coverage> {
   claim have_same_devices(result, areas)
 

@@ -120,14 +120,16 @@ fn Patch.narrow(self) -> (List<Listing>, List<Listing>) {
   (ranking.innermost(covering), crossing)
 }
 
+// Products are sifted once at most one in `sift_ratio` of the first few is near the patch.
 const products_to_try = 16
+const sift_ratio = 4
 
 // Returns products that have the patch's sold devices. Sifting them after every cut would be slow,
 // so it waits until few of them have any.
 fn Patch.products(self) -> Frozen<Catalog> {
   tried = @among.products.first_items(products_to_try)
   near_count = tried.count(product => product.overlaps(@area))
-  if near_count * 4 > tried.size { @among } else { Frozen.of(@among.near(@area)) }
+  if near_count * sift_ratio > tried.size { @among } else { Frozen.of(@among.near(@area)) }
 }
 
 // Chooses how to cut the patch, given a product that has some of it.
@@ -278,12 +280,13 @@ fn part_count(plots: [Plot]) -> Int {
   count
 }
 
-// Finds the plots again, with products that don't overlap. Sorting those out once for all the plots
-// is much quicker than doing it for each, if the plots have the same products.
-//
-// Ties may overlap, so for them this is only a way to make the answer shorter. It returns none if
-// it doesn't, or if it would take longer than cutting the plots into the products as they are.
-fn tidied(
+const parts_per_cut = 2          // A cut takes about as long as making this many parts.
+const free_cuts_per_product = 4  // This many are worth trying, however short the answer is.
+
+// Finds the plots again, with products that don't overlap. Tidying those once for all the plots is
+// much quicker than doing it for each, if the plots have the same products. Returns none if the
+// plots should stay as they are.
+fn with_tidy_products(
   plots: [Plot],
   library: [Listing],
   area: Coverage,
@@ -296,9 +299,12 @@ fn tidied(
   nearby = among.near(area)
   if plots.is_empty() or nearby.products.size <= 1 { return none }
 
-  // A cut takes as long as two parts, and a few cuts for each product are always worth trying.
+  // Gaps mustn't overlap, so they're tidied whatever it takes. Ties may, so they're only tidied if
+  // that makes the answer no longer, and is about as quick as using the products as they are.
   size_to_beat = if focus is :tied_with(_) { some(part_count(plots)) } else { none }
-  max_cuts = size_to_beat.map(size => size / 2 + 4 * nearby.products.size)
+  max_cuts =
+    size_to_beat.map(size => size / parts_per_cut + free_cuts_per_product * nearby.products.size)
+
   wanted = Wanted { areas: plots.map(plot => Frozen.of(plot.cell.area)) }
   tidy_products = try tidying.tidy(nearby, area, wanted, max_cuts)
   (found, _) = divide(library, area, tidy_products, focus)
@@ -328,9 +334,16 @@ pub fn cells(
   claim never panics
 
   (rough, examples) = divide(library, area, among, focus)
-  plots = tidied(rough, library, area, among, focus) else rough
+  plots = with_tidy_products(rough, library, area, among, focus) else rough
   examples + plots.flat_map(plot => plot.parts())
 }
+
+// These are in the units of `effort`.
+const effort_if_overlapping = 100
+const effort_if_apart = 1
+
+// Tidying the products is about as much work as cutting this many manuals into them.
+const manuals_like_tidying = 10
 
 fn name_count(area: Coverage) -> Int { area.models.listed().size + area.regions.listed().size }
 
@@ -338,7 +351,11 @@ fn name_count(area: Coverage) -> Int { area.models.listed().size + area.regions.
 // once.
 fn effort_for(other: Coverage, area: Coverage) -> Int {
   (ours, theirs) = (name_count(area), name_count(other))
-  if other.overlaps(area) { 100 + ours + theirs } else { 1 + min(ours, theirs) }
+  if other.overlaps(area) {
+    effort_if_overlapping + ours + theirs
+  } else {
+    effort_if_apart + min(ours, theirs)
+  }
 }
 
 // Guesses how much work `cells` would do, where comparing one name counts as 1.
@@ -346,8 +363,8 @@ pub fn effort(library: [Listing], area: Coverage, among: Catalog) -> Int {
   for_manuals = library.sum(manual => effort_for(manual.coverage.value, area))
   if among.products.any(product => area.is_inside(product.value)) { return for_manuals }
 
-  // Each manual's part of the area may be cut into the products. Tidying them is like ten more.
-  parts = 10 + library.count(manual => manual.coverage.overlaps(area))
+  // Each manual's part of the area may be cut into the products.
+  parts = manuals_like_tidying + library.count(manual => manual.coverage.overlaps(area))
   for_manuals + among.products.sum(product => {
     effort_for(product.value, area) * if product.overlaps(area) { parts } else { 1 }
   })
