@@ -1,6 +1,7 @@
-// Runs test/run.stet with a full library, which takes over a minute to upload.
+// Runs test/library_checks.stet with a full library, which takes over a minute to upload.
 //   stet build
 //   PROGRAM=$PWD/tmp/main DATA=$(mktemp -d) URL=http://127.0.0.1:8080 stet run slow/full.stet
-import ../test/run
+import ../test/harness
+import ../test/library_checks
 
-fn main() { run.run(run.most_manuals) }
+fn main() { library_checks.run(harness.most_manuals) }

@@ -1,9 +1,7 @@
 // Runs the built server with a full catalog of products that are each sold in many countries.
-import exec
 import random
-import settings
 import web
-import ./run
+import ./harness { count_held, count_in, most_products, upload, uploads }
 
 fn drawn_names(edit rng: random.Rng, prefix: Str, count: Int, of: Int) -> Text {
   var drawn = Set<Text>()
@@ -13,7 +11,7 @@ fn drawn_names(edit rng: random.Rng, prefix: Str, count: Int, of: Int) -> Text {
 
 fn fill_catalog(api: web.Client) {
   var rng = random.new(1)
-  for _ in 0..run.most_products {
+  for _ in 0..most_products {
     models = drawn_names(edit rng, "m", 10, of: 1_000)
     regions = drawn_names(edit rng, "r", 100, of: 200)
     (from, years, month) = (2005 + rng.below(20), 1 + rng.below(5), (1 + rng.below(12)).zero_pad(2))
@@ -23,37 +21,35 @@ fn fill_catalog(api: web.Client) {
 }
 
 fn main() {
-  url = settings.url("URL") else panic("URL isn't set")
-  api = run.client(url, timeout: 2m)
-  impatient = run.client(url, timeout: 10s)
-  server = run.start()
+  api = harness.client()
+  impatient = harness.client(timeout: 10s)
+  server = harness.start()
   fill_catalog(api)
 
-  uploads: Url = "/manuals?title=a&filename=a.pdf"
   for version in 0..25 {
-    _ = run.upload(api, "{uploads}&version_from={version}&version_before={version + 1}", "early")
+    _ = upload(api, "{uploads}&version_from={version}&version_before={version + 1}", "early")
   }
 
-  _ = run.upload(api, "{uploads}&version_from=25&except_models=m0", "late")
+  _ = upload(api, "{uploads}&version_from=25&except_models=m0", "late")
   gaps = impatient.get("/reports/gaps?sold=true").body
   if not (1_000 < gaps.size < 30_000) { panic("just m0 should have gaps") }
 
-  _ = run.upload(api, "{uploads}&version_from=25&models=m0", "m0")
-  if run.count_in(impatient, "/reports/gaps?sold=true", "gaps") != 0 { panic("there's no gap") }
+  _ = upload(api, "{uploads}&version_from=25&models=m0", "m0")
+  if count_in(impatient, "/reports/gaps?sold=true", "gaps") != 0 { panic("there's no gap") }
 
-  _ = run.upload(api, "{uploads}&version_from=25&except_models=m0", "again")
-  _ = run.upload(api, "{uploads}&version_from=25&models=m0", "m0 again")
-  if run.count_held(impatient, "/reports/conflicts?sold=true&limit=1") != 2 {
+  _ = upload(api, "{uploads}&version_from=25&except_models=m0", "again")
+  _ = upload(api, "{uploads}&version_from=25&models=m0", "m0 again")
+  if count_held(impatient, "/reports/conflicts?sold=true&limit=1") != 2 {
     panic("two uploads should be held")
   }
 
   // This has 25 rivals that each span the catalog.
-  _ = run.upload(api, "{uploads}&version_before=25&except_models=m1", "many rivals")
+  _ = upload(api, "{uploads}&version_before=25&except_models=m1", "many rivals")
   second = api.get("/reports/conflicts?limit=2").json().at("next").text()
   last_page: Url = "/reports/conflicts?sold=true&from={second}"
   if api.request(last_page, web.Request { max_body: 64 << 20 }).body.size < 32 << 20 {
     panic("each rival should have its share of every product")
   }
 
-  if exec.stop(server, :term, 10s) is not :exited(0) { panic("the server didn't stop cleanly") }
+  harness.stop(server)
 }
