@@ -125,7 +125,9 @@ test "whatever fails, an acknowledged upload is kept, and a retry doesn't save i
       id = retry.text_at("id")
       if replies[at].end is :status(201 | 202) { expect replies[at].text_at("id") == id }
       expect writer().get("/manuals/{id}/file").body == "edition{at}"
-      if retry.status() == 201 { expect answer_to(device("x1", "eu")) == "edition{at}" }
+      if retry.status() == 201 {
+        expect answer_to(device("x1", "eu"), [:download]) == "edition{at}"
+      }
     }
   })
 }
